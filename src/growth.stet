@@ -1,0 +1,58 @@
+// Grows a crystal: vapor diffuses, gathers on the ice as a film, and freezes.
+import ./air { Air, Film }
+import ./crystal { Crystal }
+import ./hex { Spot }
+import ./vapor { Vapor }
+
+// A spot of air that touches the crystal.
+data Site { spot: Spot, icy_sides: Int = 0, film: Film = Film {} }
+
+type Growth { crystal: Crystal, vapor: Vapor, sites: Map<Spot, Site>, radius: Int = 0 }
+
+// Grows a crystal on a grid that ends at the ring `border`. `airs[n]` is the air while the
+// crystal's radius is n, so its final radius is `airs.size`, unless the border stops it first.
+pub fn grow(airs: [Air], border: Int) -> Crystal {
+  var growth = Growth { crystal: Crystal.new(), vapor: Vapor.new(border), sites: Map() }
+  growth.open_sites_around(crystal.seed)
+  while growth.radius < airs.size and not growth.vapor.is_at_border() {
+    growth.step(airs[growth.radius])
+  }
+
+  growth.crystal
+}
+
+fn Growth.step(edit self, air: Air) {
+  proved require not @vapor.is_at_border()
+
+  @vapor.diffuse()
+
+  // Every site decides before any freezes, so their order makes no difference.
+  var frozen = List<Site>()
+  for _, edit site in @sites {
+    arrived = @vapor.collected(site.spot, site.icy_sides) * air.density()
+    site.film.condense(arrived)
+    if air.freezes(site.icy_sides, site.film, arrived) {
+      frozen.push(site)
+    } else {
+      @vapor.deplete(site.spot, site.film.evaporate(air) / air.density())
+    }
+  }
+
+  for site in frozen {
+    _ = @sites.swap_remove(site.spot)
+    @crystal.freeze(site.spot, site.film.liquid + site.film.frost)
+    @vapor.seal(site.spot)
+    @radius = max(@radius, site.spot.ring)
+  }
+
+  for site in frozen { @open_sites_around(site.spot) }
+}
+
+fn Growth.open_sites_around(edit self, frozen: Spot) {
+  for cell in frozen.cell().neighbors() {
+    if @crystal.has(cell) { continue }
+    spot = cell.fold()
+    edit site = @sites.get_or_insert(spot, Site { spot })
+    site.icy_sides = cell.neighbors().count(other => @crystal.has(other))
+  }
+}
