@@ -1,0 +1,94 @@
+// A flake's outline as the eye takes it in, and how much two of them differ.
+//
+// Every portrait fills its frame, so outlines are compared at one size. They're also compared in
+// coarse patches, or two ferns would count as different just because their twigs don't line up.
+import ./crystal { Crystal }
+import ./hex { Cell, Spot }
+
+const patches_per_radius = 24
+const patch_count = patches_per_radius * patches_per_radius / 2
+const samples_per_side = 8  // A patch is sampled at this many points along each of its sides.
+
+// For each patch of the wedge, how many of its samples are inside the outline.
+pub data Outline { patches: [u8; patch_count] }
+
+pub fn Outline.of(crystal: Crystal) -> Outline {
+  radius = crystal.radius()
+  outside = air_around(crystal, radius + 1)
+  steps = patches_per_radius * samples_per_side
+  var patches = [u8(0); patch_count]
+  for r in 0..steps / 2 {
+    for q in r..steps - r {
+      spot = Cell { q: q * (radius + 1) / steps, r: r * (radius + 1) / steps }.fold()
+      if not outside.has(spot) {
+        patches[r / samples_per_side * patches_per_radius + q / samples_per_side] += 1
+      }
+    }
+  }
+
+  Outline { patches }
+}
+
+// The spots out to `last_ring` that the open air reaches. A hole in the ice isn't among them.
+fn air_around(crystal: Crystal, last_ring: Int) -> Set<Spot> {
+  var waiting: List<Spot> = [Spot { ring: last_ring, offset: 0 }]
+  var reached = Set.of(waiting)
+  while waiting.pop() is some(spot) {
+    for cell in spot.cell().neighbors() {
+      next = cell.fold()
+      if next.ring <= last_ring and not crystal.has(cell) and reached.add(next) {
+        waiting.push(next)
+      }
+    }
+  }
+
+  reached
+}
+
+// Lay one outline on the other. Of the area that either covers, this is the percentage that only
+// one covers, rounded down.
+pub fn difference(a: Outline, b: Outline) -> Int {
+  claim result == percent_apart(a, b)
+
+  var only_one = 0, either = 0
+  for at in 0..patch_count {
+    invariant only_one == area_of_only_one(a, b, at) and either == area_of_either(a, b, at)
+
+    only_one += (Int(a.patches[at]) - Int(b.patches[at])).abs()
+    either += Int(max(a.patches[at], b.patches[at]))
+  }
+
+  if either == 0 { 0 } else { 100 * only_one / either }
+}
+
+pub spec fn percent_apart(a: Outline, b: Outline) -> Int {
+  either = area_of_either(a, b, patch_count)
+  if either == 0 { 0 } else { 100 * area_of_only_one(a, b, patch_count) / either }
+}
+
+// These two add up the first `count` patches.
+spec fn area_of_either(a: Outline, b: Outline, count: Int) -> Int {
+  if count <= 0 or count > patch_count { return 0 }
+  area_of_either(a, b, count - 1) + max(a.patches[count - 1], b.patches[count - 1])
+}
+
+spec fn area_of_only_one(a: Outline, b: Outline, count: Int) -> Int {
+  if count <= 0 or count > patch_count { return 0 }
+  (x, y) = (a.patches[count - 1], b.patches[count - 1])
+  area_of_only_one(a, b, count - 1) + max(x, y) - min(x, y)
+}
+
+pub proof fn difference_is_fair(a: Outline, b: Outline) {
+  claim percent_apart(a, a) == 0
+  claim percent_apart(a, b) == percent_apart(b, a)
+
+  areas_are_fair(a, b, patch_count)
+}
+
+proof fn areas_are_fair(a: Outline, b: Outline, count: Int) {
+  claim area_of_only_one(a, a, count) == 0
+  claim area_of_only_one(a, b, count) == area_of_only_one(b, a, count)
+  claim area_of_either(a, b, count) == area_of_either(b, a, count)
+
+  if count > 0 { areas_are_fair(a, b, count - 1) }
+}
