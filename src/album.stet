@@ -1,0 +1,37 @@
+// The outlines of the flakes that have been accepted so far.
+import ./outline { Outline, difference, percent_apart }
+
+pub type MinDifference = Int where 1 <= it <= 100
+
+pub type Album { pub readonly min_difference: MinDifference, pub readonly outlines: List<Outline> }
+  // Any two accepted flakes differ enough.
+  claim every i, a in @outlines {
+    every j, b in @outlines { i == j or percent_apart(a, b) >= @min_difference }
+  }
+
+pub fn Album.new(min_difference: MinDifference) -> Album { Album { min_difference, outlines: [] } }
+
+// Keeps the outline and returns true, unless it's too like one that's already here.
+pub fn Album.accept(edit self, take candidate: Outline) -> Bool {
+  claim result
+    == every kept in old @outlines { percent_apart(kept, old candidate) >= @min_difference }
+  claim @outlines == if result { old @outlines + [old candidate] } else { old @outlines }
+  claim @min_difference == old @min_difference
+
+  if @outlines.any(kept => difference(kept, candidate) < @min_difference) { return false }
+  prove every kept in @outlines { percent_apart(candidate, kept) >= @min_difference } by {
+    outline.difference_is_fair(kept, candidate)
+  }
+
+  @outlines.push(candidate)
+  true
+}
+
+// Whatever the setting, nobody gets the same outline as somebody else.
+pub proof fn has_no_twins(album: Album, i: Size, j: Size) {
+  require i < j < album.outlines.size
+
+  claim album.outlines[i] != album.outlines[j]
+
+  outline.difference_is_fair(album.outlines[i], album.outlines[j])
+}
