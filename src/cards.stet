@@ -1,0 +1,37 @@
+// The card maker's list.
+import fnv
+import unicode
+
+// `number` is the card's place in the list, from 1. `namesakes` counts the earlier cards that have
+// the same name.
+pub data Card { number: Int, name: Text, namesakes: Int }
+
+// Returns a card for each line that isn't blank.
+pub fn from_list(list: Str) -> List<Card> {
+  var cards = List<Card>(), seen = Map<Text, Int>()
+  for line in list.trim_prefix("\u{feff}").lines() {
+    name = unicode.trim(line)
+    if name.is_empty() { continue }
+    cards.push(Card { number: cards.size + 1, name, namesakes: seen.get(name) else 0 })
+    seen.increment(name)
+  }
+
+  cards
+}
+
+// It goes by the name and not the number, so that a change to the list leaves other cards alone.
+pub fn Card.seed(self, list_seed: Int) -> u64 { fnv.hash_64("{list_seed} {@namesakes} {@name}") }
+
+const max_label_bytes = 100  // File systems allow 255 bytes in a name.
+
+// The number keeps it apart from every other card's, whatever the names are.
+pub fn Card.file_name(self) -> Text {
+  var spaced = ""
+  for c in unicode.lower(@name).chars {
+    spaced.push_char(if unicode.is_letter(c) or c.is_digit() { c } else { ' ' })
+  }
+
+  var label = @number.zero_pad(3)
+  for word in spaced.first_bytes(max_label_bytes).words() { label.add("-{word}") }
+  "{label}.ppm"
+}

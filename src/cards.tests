@@ -1,0 +1,27 @@
+fn file_names(list: Str) -> List<Text> { from_list(list).map(card => card.file_name()) }
+
+test "blank lines, spaces and a byte-order mark are dropped" {
+  expect from_list("\u{feff}Ann\r\n\n  Bo Li \n \nAnn") == [
+    Card { number: 1, name: "Ann", namesakes: 0 },
+    Card { number: 2, name: "Bo Li", namesakes: 0 },
+    Card { number: 3, name: "Ann", namesakes: 1 },
+  ]
+}
+
+test "a file is named after its card" {
+  expect file_names("Mr. & Mrs. O'Day\nZoë\n雪子\n../../etc\n???")
+    == ["001-mr-mrs-o-day.ppm", "002-zoë.ppm", "003-雪子.ppm", "004-etc.ppm", "005.ppm"]
+  expect file_names("雪".repeat(500))[0].size < 255
+}
+
+test "every card has a file and a seed of its own" (names: List<Text>, seed: Int) {
+  cards = from_list((names + names).join("\n"))
+  expect Set.of(cards.map(card => card.file_name())).size == cards.size
+  expect Set.of(cards.map(card => card.seed(seed))).size == cards.size
+  expect not cards.any(card => card.file_name().contains("/"))
+}
+
+test "a seed doesn't depend on the rest of the list" {
+  expect from_list("Ann\nBo")[1].seed(7) == from_list("Bo")[0].seed(7)
+  expect from_list("Bo")[0].seed(7) != from_list("Bo")[0].seed(8)
+}
