@@ -5,14 +5,14 @@
 
 pub type Fraction = F64 where 0.0 <= it <= 1.0
 
-// Damp air grows branches, and dry air grows plates. `warmth` sets their character: warmer air melts
-// more of the film, which makes the plates narrower and bolder.
+// Damp air grows branches, and dry air grows plates. `warmth` sets their character: warmer air
+// melts more of the film, which makes the plates narrower and bolder.
 pub data Air { humidity: Fraction, warmth: Fraction }
 
 // The water that has gathered in a cell beside the crystal, as liquid and as frost.
 pub data Film { liquid: F64 = 0.0, frost: F64 = 0.0 }
 
-const frost_share = 0.04  // Of the vapor that lands, this much turns straight to frost.
+const frost_share = 0.04   // Of the vapor that lands, this much turns straight to frost.
 const frost_loss = 0.0001  // This much of the frost evaporates in each step.
 
 // The water in a cell of undisturbed air.
@@ -37,7 +37,8 @@ pub fn Air.freezes(self, icy_sides: Int, film: Film, vapor: F64) -> Bool {
   // Tips and flat faces need a thick film, which is what keeps facets straight.
   if icy_sides <= 2 { return film.liquid >= 2.6 - 0.5 * @humidity }
 
-  // A notch needs less. Where vapor is scarce it needs hardly any, and the ice spreads as a thin plate.
+  // A notch needs less. Where vapor is scarce it needs hardly any, and the ice spreads as a thin
+  // plate.
   if icy_sides == 3 {
     is_scarce = vapor < (0.025 + 0.035 * @warmth) * (1.0 - @humidity) * (1.0 - @humidity)
     return film.liquid >= if is_scarce { 0.08 + 0.2 * @warmth } else { 1.0 }
