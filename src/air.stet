@@ -25,12 +25,16 @@ pub fn Film.condense(edit self, vapor: F64) {
 
 // Returns the water that goes back into the air.
 pub fn Film.evaporate(edit self, air: Air) -> F64 {
-  from_liquid = (0.006 + 0.008 * air.warmth) * @liquid
+  from_liquid = (0.005 + 0.008 * air.warmth * air.humidity) * @liquid
   from_frost = frost_loss * @frost
   @liquid -= from_liquid
   @frost -= from_frost
   from_liquid + from_frost
 }
+
+// The thickness of the ice that a film freezes into. Damper air thickens the crystal's faces too,
+// so each change in the air leaves a rib along the edge of that moment.
+pub fn Air.thickness(self, film: Film) -> F64 { film.liquid + film.frost + 1.5 * @humidity }
 
 // Whether a cell with this many sides of ice freezes, given the vapor that has just reached it.
 pub fn Air.freezes(self, icy_sides: Int, film: Film, vapor: F64) -> Bool {

@@ -19,7 +19,7 @@ pub type Crystal { pub readonly ice: Map<Spot, Ice> }
   }
 
 pub fn Crystal.new() -> Crystal {
-  Crystal { ice: Map.of_pairs([(seed, Ice { order: 0, parent: seed, thickness: 1.0 })]) }
+  Crystal { ice: Map.of_pairs([(seed, Ice { order: 0, parent: seed, thickness: 3.0 })]) }
 }
 
 pub fn Crystal.has(self, cell: Cell) -> Bool { @ice.has(cell.fold()) }

@@ -44,8 +44,8 @@ fn parse_stage(text: Str) -> Stage? {
   }
 }
 
-const stretch = 2.0  // A stage may be this many times longer or shorter than described.
-const drift = 0.14   // It may be this much damper or drier.
+const stretch = 2.5  // A stage may be this many times longer or shorter than described.
+const drift = 0.2    // It may be this much damper or drier.
 
 // Within a stage, the humidity flickers by this much, which leaves ribs on plates.
 const gust = 0.07

@@ -25,9 +25,9 @@ test "any fall gives air for every ring" (fall: Fall, radius: u8, seed: Int) {
 test "a flake meets the stages in order, at about their lengths" (seed: Int) {
   airs = varied("dry,wet", 100, seed)
   change = airs.find_where(now => now.humidity > 0.5) else panic("the wet stage is missing")
-  expect 20 <= change <= 80
-  expect airs[..change].all(now => now.humidity < 0.42)
-  expect airs[change..].all(now => now.humidity > 0.7)
+  expect 14 <= change <= 86
+  expect airs[..change].all(now => now.humidity < 0.47)
+  expect airs[change..].all(now => now.humidity > 0.65)
 }
 
 test "the seed decides the variation" {

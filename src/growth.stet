@@ -40,7 +40,7 @@ fn Growth.step(edit self, air: Air) {
 
   for site in frozen {
     _ = @sites.swap_remove(site.spot)
-    @crystal.freeze(site.spot, site.film.liquid + site.film.frost)
+    @crystal.freeze(site.spot, air.thickness(site.film))
     @vapor.seal(site.spot)
     @radius = max(@radius, site.spot.ring)
   }

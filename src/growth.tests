@@ -40,7 +40,7 @@ test "a near border stops a branching crystal early, and leaves no mark on it" {
 // thickness of each cell of ice.
 fn plain_growth(airs: [Air]) -> Map<Cell, F64> {
   full = 1 << 22
-  var ice = Map.of_pairs([(hex.center, 1.0)]), films = Map<Cell, Film>(), radius = 0
+  var ice = Map.of_pairs([(hex.center, 3.0)]), films = Map<Cell, Film>(), radius = 0
   var disturbed = Map.of_pairs([(hex.center, 0)])
   while radius < airs.size {
     now = airs[radius]
@@ -54,7 +54,7 @@ fn plain_growth(airs: [Air]) -> Map<Cell, F64> {
         arrived = F64(level + sides * own / 8) / F64(full) * now.density()
         edit film = films.get_or_insert(cell, Film {})
         film.condense(arrived)
-        if now.freezes(sides, film, arrived) { frozen[cell] = film.liquid + film.frost }
+        if now.freezes(sides, film, arrived) { frozen[cell] = now.thickness(film) }
         level = 1 + (film.evaporate(now) / now.density() * F64(full)).to_int_clamped()
       }
 

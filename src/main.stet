@@ -18,7 +18,7 @@ data Options {
   out: cli.File,    // a new or empty folder for the portraits
   // stages of AIR or AIR:LENGTH, where AIR is arid, dry, mild, damp, wet or a humidity from 0 to
   // 100
-  fall: Text = "dry,damp:2,dry,wet:2,mild",
+  fall: Text = "dry,damp:2,dry,wet:2,35",
   seed: Int = 1,                       // another seed gives other flakes
   min_difference: MinDifference = 15,  // how much any two outlines have to differ
   tries: Tries = 20,                   // how many flakes to grow for a card before giving up

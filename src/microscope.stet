@@ -55,7 +55,7 @@ fn Lamp.light(self, background: Rgb, side: Vec2, bend: F32) -> Rgb {
   across = side.cross(@toward_key)
   key = smoothstep(-0.1, 1.0, facing)
   fill = smoothstep(-0.2, 1.0, 0.8 * across - 0.6 * facing)
-  around = @key * (2.4 * key * key) + @fill * (1.5 * fill * fill) + @glow * 0.35
+  around = @key * (2.4 * key * key) + @fill * (1.5 * fill * fill) + @glow * 1.6
 
   // The steepest faces look past the edge of the lamp, and are dark.
   background.mix(around, (1.0 - shading.exp(-6.5 * bend)))
@@ -65,7 +65,7 @@ fn Lamp.light(self, background: Rgb, side: Vec2, bend: F32) -> Rgb {
 // The color that the camera sees at one place.
 pub fn Lamp.color(self, surface: Surface, place: Vec2) -> Rgb {
   background = @background(place)
-  cover = smoothstep(0.2, 0.45, surface.cover)
+  cover = smoothstep(0.1, 0.3, surface.cover)
   if cover == 0.0 { return background }
 
   // Even flat ice scatters a little of light, mostly blue.
@@ -78,7 +78,8 @@ pub fn Lamp.color(self, surface: Surface, place: Vec2) -> Rgb {
     @light(flat, side, deflection(slope, ice_index.b)).b,
   )
 
-  background.mix(ice, cover)
+  // The very edge is a wall, which reflects the light away and shows as a fine dark line.
+  background.mix(ice * (0.1 + 0.9 * smoothstep(0.35, 0.75, surface.cover)), cover)
 }
 
 test "flat ice bends no light, and a thin prism bends it by the textbook angle" {

@@ -13,7 +13,7 @@ pub type Relief { extent: Int, cells: List<Surface> }
 
 const row_spacing: F32 = 0.8660254  // The distance between rows of cells is half the root of 3.
 const rim_width = 4                 // The rim is rounded off over this many cells.
-const rim_height: F32 = 1.7
+const rim_height: F32 = 0.9
 const ridge_height: F32 = 3.2
 
 // A number for each spot of the wedge out to some ring, and 0 beyond it.
@@ -60,7 +60,7 @@ pub fn Relief.of(crystal: Crystal) -> Relief {
     .of(extent, spot => {
       ice = crystal.ice.get(spot) else return 0.0
       outward = 1.0 - depth.at(spot.cell()) / F32(rim_width)
-      (1.0 - outward * outward) * (rim_height + ridge_height * min(F32(ice.thickness), 3.5) / 3.0)
+      (1.0 - outward * outward) * (rim_height + ridge_height * min(F32(ice.thickness), 5.0) / 3.0)
     })
     .blurred()
 

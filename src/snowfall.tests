@@ -4,34 +4,44 @@ fn small_order(seed: Int, min_difference: MinDifference, tries: Tries) -> Order 
 
 fn people(count: Int) -> List<Card> { cards.from_list("Ann\nBo\n".repeat(count / 2)) }
 
-test "growing ahead gives what one flake at a time would" {
-  order = small_order(each(1, 2), 12, each(1, 3, 7))
-  list = people(20)
-
-  var expected = List<(Int, Int, Outline)>(), missed = List<Card>()
+// Returns the number, the try and the outline of each card that's served.
+fn fill_one_at_a_time(order: Order, list: [Card]) -> List<(Int, Int, Outline)> {
+  var served = List<(Int, Int, Outline)>()
   for card in list {
-    served = expected.size
     for attempt in 1..=order.tries {
       grown = order.grow(card, attempt).outline
-      if expected.all(earlier => outline.difference(earlier.2, grown) >= 12) {
-        expected.push((card.number, attempt, grown))
+      if served.all(earlier => outline.difference(earlier.2, grown) >= order.min_difference) {
+        served.push((card.number, attempt, grown))
         break
       }
     }
-
-    if expected.size == served { missed.push(card) }
   }
 
-  var delivered = List<(Int, Int, Outline)>()
-  tally = order.fill(list, (card, flake) => {
-    delivered.push((card.number, flake.attempt, Outline.of(flake.crystal)))
-  })
+  served
+}
 
-  expect delivered == expected and tally.missed == missed
+test "growing ahead gives what one flake at a time would" {
+  set_time_limit(120s)
+  list = people(20)
+  var latest_try = 0
+  for seed in [1, 2] {
+    for tries in [1, 3, 7] {
+      order = small_order(seed, 12, tries)
+      var delivered = List<(Int, Int, Outline)>()
+      tally = order.fill(list, (card, flake) => {
+        delivered.push((card.number, flake.attempt, Outline.of(flake.crystal)))
+        latest_try = max(latest_try, flake.attempt)
+      })
 
-  // The case has to exercise both a shortfall and a regrowth.
-  expect not missed.is_empty()
-  expect order.tries == 1 or delivered.any(served => served.1 > 1)
+      expect delivered == fill_one_at_a_time(order, list)
+      expect tally.missed
+        == list.filter(card => not delivered.any(served => served.0 == card.number))
+      expect not tally.missed.is_empty()
+    }
+  }
+
+  // Some card has to be served from a second batch of retries, or that path wasn't tried.
+  expect latest_try > 1 + retries_at_once
 }
 
 test "when no two flakes can differ enough, only the first card is served" {
