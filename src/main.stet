@@ -6,7 +6,7 @@ import ./album { MinDifference }
 import ./cards { Card }
 import ./fall
 import ./portrait
-import ./snowfall { Flake, Order, Tries }
+import ./snowfall { Flake, Order, Snowfall, Tries }
 
 // The upper limits keep a slip of the finger from taking all of the machine's memory.
 type Radius = Int where 1 <= it <= 1000
@@ -74,7 +74,37 @@ fn save_portrait(options: Options, card: Card, flake: Flake) {
   io.write_stdout("{line}\n")
 }
 
+fn report_miss(card: Card) {
+  io.print_error("no flake for card {card.number}, {card.name}")
+}
+
+// Returns the number of cards that got no flake.
+fn make_cards(options: Options, take order: Order, list: [Card]) -> Int {
+  // Every card is either saved or reported, and the count of the reported is right.
+  claim if succeeds {
+    save_portrait never failed and save_portrait.calls.size + result == list.size
+  }
+
+  claim if succeeds { report_miss.calls.size == result }
+
+  var snowfall = Snowfall.new(order, list), missed = 0
+  for at, card in list {
+    invariant save_portrait.calls.size + missed == at and report_miss.calls.size == missed
+
+    if snowfall.next_flake() is some(flake) {
+      save_portrait(options, card, flake)
+    } else {
+      report_miss(card)
+      missed += 1
+    }
+  }
+
+  missed
+}
+
 fn run(options: Options) {
+  claim if succeeds { make_cards returned 0 }
+
   order = Order {
     fall: fall.parse(options.fall) catch e { fail bad_input("{e}") },
     seed: options.seed,
@@ -85,19 +115,15 @@ fn run(options: Options) {
 
   list = read_cards(options.list?.path())
   _lock = reserve_folder(options.out.path()) catch e { fail bad_input("{e}") }
-  tally = order.fill(list, (card, flake) => save_portrait(options, card, flake)) catch e {
+  missed = make_cards(options, order, list) catch e {
     fail Failure { exit: :unfinished, message: "stopped before the work was done: {e}" }
   }
 
-  if not tally.missed.is_empty() {
-    for card in tally.missed {
-      io.print_error("no flake for card {card.number}, {card.name}")
-    }
-
+  if missed > 0 {
     advice = "raise --tries, lower --min-difference or add stages to --fall"
     fail Failure {
       exit: :shortfall,
-      message: "{tally.missed.size} of {list.size} cards got no flake that differs enough; {advice}",
+      message: "{missed} of {list.size} cards got no flake that differs enough; {advice}",
     }
   }
 }

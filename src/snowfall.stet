@@ -53,32 +53,37 @@ fn Order.find_flake(self, card: Card, take first: Flake, edit album: Album) -> F
   none
 }
 
-// `album` has the outlines of the flakes that were delivered, and `missed` the cards without one.
-pub data Tally { album: Album, missed: List<Card> }
+// An order that's being filled. `first_tries` has been grown ahead, for the cards from `settled`
+// on.
+pub type Snowfall {
+  order: Order,
+  cards: [Card],
+  settled: Size,
+  first_tries: List<Flake>,
+  album: Album,
+}
+  claim @album.min_difference == @order.min_difference
 
-// Passes each card that gets a flake to `deliver`, in the list's order.
-pub fn Order.fill<E>(self, cards: [Card], deliver: fn(Card, Flake) fails E) -> Tally {
-  // Every card is counted, as served or as missed.
-  claim if succeeds {
-    result.album.outlines.size + result.missed.size == cards.size
-  }
+pub fn Snowfall.new(take order: Order, cards: [Card]) -> Snowfall {
+  Snowfall { album: Album.new(order.min_difference), order, cards, settled: 0, first_tries: [] }
+}
 
-  claim if succeeds { result.album.min_difference == @min_difference }
-
-  var album = Album.new(@min_difference), missed = List<Card>(), first_tries = List<Flake>()
-  for at, card in cards {
-    invariant album.outlines.size + missed.size == at and album.min_difference == @min_difference
-
-    if first_tries.is_empty() {
-      first_tries =
-        parallel.map(cards[at..].first_items(first_tries_at_once), next => @grow(next, 1))
+// Call this once for each card, in the list's order. Returns none if the card's tries run out.
+pub fn Snowfall.next_flake(edit self) -> Flake? {
+  // Each flake that's handed out is in the album for good.
+  claim @album.outlines
+    == if result is some(flake) {
+      old @album.outlines + [flake.outline]
+    } else {
+      old @album.outlines
     }
 
-    match @find_flake(card, first_tries.remove(0), edit album) {
-      some(flake) => deliver(card, flake)
-      none => missed.push(card)
-    }
+  if @first_tries.is_empty() {
+    upcoming = @cards[@settled..].first_items(first_tries_at_once)
+    @first_tries = parallel.map(upcoming, card => @order.grow(card, 1))
   }
 
-  Tally { album, missed }
+  flake = @order.find_flake(@cards[@settled], @first_tries.remove(0), edit @album)
+  @settled += 1
+  flake
 }

@@ -27,16 +27,15 @@ test "growing ahead gives what one flake at a time would" {
   for seed in [1, 2] {
     for tries in [1, 3, 7] {
       order = small_order(seed, 12, tries)
-      var delivered = List<(Int, Int, Outline)>()
-      tally = order.fill(list, (card, flake) => {
+      var snowfall = Snowfall.new(order, list), delivered = List<(Int, Int, Outline)>()
+      for card in list {
+        flake = snowfall.next_flake() else continue
         delivered.push((card.number, flake.attempt, Outline.of(flake.crystal)))
         latest_try = max(latest_try, flake.attempt)
-      })
+      }
 
       expect delivered == fill_one_at_a_time(order, list)
-      expect tally.missed
-        == list.filter(card => not delivered.any(served => served.0 == card.number))
-      expect not tally.missed.is_empty()
+      expect delivered.size < list.size
     }
   }
 
@@ -45,7 +44,8 @@ test "growing ahead gives what one flake at a time would" {
 }
 
 test "when no two flakes can differ enough, only the first card is served" {
-  var served = List<Int>()
-  tally = small_order(1, 100, 2).fill(people(4), (card, _) => served.push(card.number))
-  expect served == [1] and tally.missed.map(card => card.number) == [2, 3, 4]
+  list = people(4)
+  var snowfall = Snowfall.new(small_order(1, 100, 2), list)
+  expect snowfall.next_flake() is not none
+  for _ in 1..4 { expect snowfall.next_flake() is none }
 }
