@@ -24,11 +24,14 @@ pub fn Card.seed(self, list_seed: Int) -> u64 { fnv.hash_64("{list_seed} {@names
 
 const max_label_bytes = 100  // File systems allow 255 bytes in a name.
 
+// Letters and numbers, and the marks that many scripts write their vowels and accents with.
+fn is_part_of_word(c: Char) -> Bool { unicode.category(c).label[0] is 'L' | 'M' | 'N' }
+
 // The number keeps it apart from every other card's, whatever the names are.
 pub fn Card.file_name(self) -> Text {
   var spaced = ""
   for c in unicode.lower(@name).chars {
-    spaced.push_char(if unicode.is_letter(c) or c.is_digit() { c } else { ' ' })
+    spaced.push_char(if is_part_of_word(c) { c } else { ' ' })
   }
 
   var label = @number.zero_pad(3)

@@ -11,6 +11,7 @@ test "blank lines, spaces and a byte-order mark are dropped" {
 test "a file is named after its card" {
   expect file_names("Mr. & Mrs. O'Day\nZoë\n雪子\n../../etc\n???")
     == ["001-mr-mrs-o-day.ppm", "002-zoë.ppm", "003-雪子.ppm", "004-etc.ppm", "005.ppm"]
+  expect file_names("अनिल") == ["001-अनिल.ppm"]
   expect file_names("雪".repeat(500))[0].size < 255
 }
 
