@@ -63,15 +63,19 @@ fn reserve_folder(folder: Path) -> io.Lock {
 fn save_portrait(options: Options, card: Card, flake: Flake) {
   picture = portrait.ppm(flake.crystal, flake.lamp, options.pixels)
   io.save_new("{options.out.path()}/{card.file_name()}", picture)
+  io.write_stdout(
+    "{card.file_name()}{remarks(flake.attempt, flake.crystal.radius(), options.radius)}\n"
+  )
+}
 
-  var line = card.file_name()
-  if flake.attempt > 1 { line.add(", on try {flake.attempt}") }
-  radius = flake.crystal.radius()
-  if radius < options.radius {
-    line.add(", stopped at radius {radius} to stay clear of the border")
+fn remarks(attempt: Int, radius: Int, wanted_radius: Int) -> Text {
+  var text = ""
+  if attempt > 1 { text.add(", on try {attempt}") }
+  if radius < wanted_radius {
+    text.add(", stopped at radius {radius} to stay clear of the border")
   }
 
-  io.write_stdout("{line}\n")
+  text
 }
 
 fn report_miss(card: Card) {

@@ -83,3 +83,8 @@ test "a full disk stops the run" with scenarios {
     expect read_file_bytes("cards/002-bo-li.ppm") is none
   })
 }
+
+test "a regrown or stunted flake is pointed out" {
+  expect remarks(1, 240, 240) == ""
+  expect remarks(3, 239, 240) == ", on try 3, stopped at radius 239 to stay clear of the border"
+}
