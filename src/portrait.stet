@@ -1,5 +1,4 @@
 // Photographs a crystal, as a square PPM picture.
-import arrays
 import shading { Rgb, vec2 }
 import ./crystal { Crystal }
 import ./microscope { Lamp }
@@ -38,8 +37,7 @@ pub fn ppm(crystal: Crystal, lamp: Lamp, pixels: Int) -> List<u8> {
 // Light that's too bright for the picture fades toward white, as it does on film.
 fn pixel_bytes(light: Rgb) -> [u8; 3] {
   color = light.map(level => shading.tanh(level)).to_srgb()
-  arrays.map(
-    [color.r, color.g, color.b],
-    level => u8((level * 255.0).round().to_int_clamped(0, 255)),
-  )
+  [to_byte(color.r), to_byte(color.g), to_byte(color.b)]
 }
+
+fn to_byte(level: F32) -> u8 { u8((level * 255.0).round().to_int_clamped(0, 255)) }
