@@ -19,6 +19,8 @@ pub fn Album.accept(edit self, take candidate: Outline) -> Bool {
   claim @min_difference == old @min_difference
 
   if @outlines.any(kept => difference(kept, candidate) < @min_difference) { return false }
+
+  // The test above only looked one way round, and the difference is the same from the other side.
   prove every kept in @outlines { percent_apart(candidate, kept) >= @min_difference } by {
     outline.difference_is_fair(kept, candidate)
   }

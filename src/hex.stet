@@ -100,8 +100,4 @@ proof fn try_side(image: Cell, q: Int, r: Int, spot: Spot) {
   claim if folds_to(image.q + q, image.r + r, spot) {
     any other: Cell { touches(image, other) and folds_to(other.q, other.r, spot) }
   }
-
-  if folds_to(image.q + q, image.r + r, spot) {
-    prove touches(image, Cell { q: image.q + q, r: image.r + r })
-  }
 }
