@@ -1,9 +1,12 @@
 # Notes
 
 ## Open questions
-- **How different is "enough"?** SPEC.md gives no number, so the card maker can set one.
+- **How different is "enough"?** SPEC.md gives no number, so the card maker can set one. The default
+  of 15% was chosen by eye, and lets the default fall serve a list of 200.
 - **When does the border "distort" a crystal?** We take the strictest reading: as soon as it could
   make any difference at all.
+- **Is PPM alone enough?** SPEC.md allows SVG or PPM. Refraction is worked out for each pixel, so we
+  write PPM. It asks for nothing to hear, so there's no sound.
 
 ## Rules that must always hold
 1. My snowflake is one piece. No speck of ice floats beside it.
@@ -13,3 +16,20 @@
 5. Everyone on my list gets a portrait, or I'm told who didn't.
 6. The same list, fall and seed give me the same cards again.
 7. No file of mine is ever overwritten.
+
+## Other rules
+- The list is UTF-8. Blank lines are skipped, and a list with no names is refused.
+- A name that's listed twice gets two different flakes.
+- A flake comes from the seed and the name. Adding names at the end changes no earlier card. Any
+  other edit changes someone else's flake only if it changes which of their tries is accepted first,
+  or how many people of the same name come before them.
+- A file's name has the card's number, and the letters and digits from the name's first 100 bytes, in
+  lower case. A card that gets no flake leaves a gap in the numbers.
+- For each try, a stage may be up to 2.5 times longer or shorter, and 20 points damper or drier, with
+  gusts of 7 more. A stage that comes to less than one cell of radius may be skipped.
+- Outlines are compared in patches a 24th of the radius wide. Holes, ridges and colors don't count.
+- The grid reaches 100 cells past five times the radius. A flake that the border stops early is still
+  judged and saved, and its line of output says so, as it does for a flake that was regrown.
+- Every portrait shows its flake upright and filling the frame, under one of six color filters.
+- A second run into a folder that's in use is refused.
+- If a run stops early, the portraits that it has saved stay.
