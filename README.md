@@ -46,8 +46,9 @@ error. It's 2 for a bad option, list or folder, and 3 if a picture or a line cou
   freezes, that the cell touches the crystal.
 - An outline is accepted exactly when it differs enough from all those accepted before, so any two
   differ enough. Tracing a crystal's outline is only tested.
-- In a run that reaches the end of the list, each card is either saved or reported as missed, and the
-  run only succeeds if none was missed.
+- In a run that reaches the end of the list, the portraits saved and the misses reported add up to the
+  number of cards, and any miss fails the run. That each has the right name, and the exit code, are
+  only tested.
 - Files are only written by a call that refuses to replace one.
 
 **Only tested**
