@@ -1,3 +1,5 @@
+import fnv
+
 fn small_order(seed: Int, min_difference: MinDifference, tries: Tries) -> Order {
   Order { fall: fall.parse("mild,wet:2"), seed, radius: 48, min_difference, tries }
 }
@@ -48,4 +50,23 @@ test "when no two flakes can differ enough, only the first card is served" {
   var snowfall = Snowfall.new(small_order(1, 100, 2), list)
   expect snowfall.next_flake() is not none
   for _ in 1..4 { expect snowfall.next_flake() is none }
+}
+
+// A fingerprint of where a flake's ice is, and how thick, whatever order it froze in.
+fn fingerprint(list: Str, stages: Str, seed: Int, attempt: Int) -> u64 {
+  order = Order { ..small_order(seed, 1, attempt), fall: fall.parse(stages) }
+  card = cards.from_list(list).last() else panic("the list has a name")
+  spots = order.grow(card, attempt).crystal.ice
+    .map((spot, ice) => { "{spot.ring} {spot.offset} {ice.thickness.to_fixed(6)}" })
+
+  fnv.hash_64(spots.sorted().join("\n"))
+}
+
+// If one of these changes, a card maker can no longer make last year's cards again.
+test fingerprint {
+  "Ann", "mild,wet:2", 1, 1                  => 0x8dd7_3a6f_7179_3d7a
+  "Ann\nAnn", "mild,wet:2", 1, 1             => 0xe97e_15b1_f12d_a8e1
+  "Ann", "mild,wet:2", -7, 1                 => 0x6a7b_bed1_775e_c2a7
+  "Ann", "mild,wet:2", 1, 6                  => 0xf929_aa3f_9d27_df74
+  "Zoë", "arid,dry,mild,damp,wet,35:2", 1, 1 => 0x2dd1_8b64_f392_b7f0
 }
