@@ -27,6 +27,8 @@
   lower case. A card that gets no flake leaves a gap in the numbers.
 - For each try, a stage may be up to 2.5 times longer or shorter, and 20 points damper or drier, with
   gusts of 7 more. A stage that comes to less than one cell of radius may be skipped.
+- An outline is the one that the portrait shows, whose edge is a cell thick and closes any inlet
+  less than three cells wide. It's the same whatever `--pixels` is.
 - Outlines are compared in patches a 24th of the radius wide. Holes, ridges and colors don't count.
 - The grid reaches 100 cells past five times the radius. A flake that the border stops early is still
   judged and saved, and its line of output says so, as it does for a flake that was regrown.

@@ -13,13 +13,13 @@ const samples_per_side = 8  // A patch is sampled at this many points along each
 pub data Outline { patches: [u8; patch_count] }
 
 pub fn Outline.of(crystal: Crystal) -> Outline {
-  radius = crystal.radius()
-  outside = air_around(crystal, radius + 1)
+  last_ring = crystal.radius() + 2  // This is the first ring that the edge doesn't reach.
+  outside = air_around(with_edge(crystal), last_ring)
   steps = patches_per_radius * samples_per_side
   var patches = [u8(0); patch_count]
   for r in 0..steps / 2 {
     for q in r..steps - r {
-      spot = Cell { q: q * (radius + 1) / steps, r: r * (radius + 1) / steps }.fold()
+      spot = Cell { q: q * last_ring / steps, r: r * last_ring / steps }.fold()
       if not outside.has(spot) {
         patches[r / samples_per_side * patches_per_radius + q / samples_per_side] += 1
       }
@@ -29,14 +29,26 @@ pub fn Outline.of(crystal: Crystal) -> Outline {
   Outline { patches }
 }
 
+// A portrait draws the edge of the ice over the cells that touch it. That thickens every branch,
+// and closes any inlet that's less than three cells wide.
+fn with_edge(crystal: Crystal) -> Set<Spot> {
+  var covered = Set<Spot>()
+  for spot, _ in crystal.ice {
+    covered.add(spot)
+    for cell in spot.cell().neighbors() { covered.add(cell.fold()) }
+  }
+
+  covered
+}
+
 // The spots out to `last_ring` that the open air reaches. A hole in the ice isn't among them.
-fn air_around(crystal: Crystal, last_ring: Int) -> Set<Spot> {
+fn air_around(covered: Set<Spot>, last_ring: Int) -> Set<Spot> {
   var waiting: List<Spot> = [Spot { ring: last_ring, offset: 0 }]
   var reached = Set.of(waiting)
   while waiting.pop() is some(spot) {
     for cell in spot.cell().neighbors() {
       next = cell.fold()
-      if next.ring <= last_ring and not crystal.has(cell) and reached.add(next) {
+      if next.ring <= last_ring and not covered.has(next) and reached.add(next) {
         waiting.push(next)
       }
     }

@@ -1,3 +1,7 @@
+import random
+import ./fall
+import ./growth
+
 // The outline of a crystal with bare arms, and the other spots that `is_ice` chooses.
 fn drawn(radius: Int, is_ice: fn(Spot) -> Bool) -> Outline {
   var crystal = Crystal.new()
@@ -12,7 +16,7 @@ fn drawn(radius: Int, is_ice: fn(Spot) -> Bool) -> Outline {
 
 test "size makes no difference" {
   expect difference(drawn(40, _ => true), drawn(90, _ => true)) == 0
-  expect difference(drawn(47, spot => spot.offset < 6), drawn(95, spot => spot.offset < 12)) == 0
+  expect difference(drawn(46, spot => spot.offset < 5), drawn(94, spot => spot.offset < 11)) == 0
 }
 
 test "a hole in the ice isn't part of the outline" {
@@ -20,12 +24,64 @@ test "a hole in the ice isn't part of the outline" {
 }
 
 test "a plate of half the width has a quarter of the area" {
-  // The arms, which are one cell wide, cover about 1% more.
-  expect difference(drawn(191, spot => spot.ring < 96), drawn(191, _ => true)) == 73
+  // The arms, which are three cells wide with their edges, cover 2% or 3% more.
+  expect difference(drawn(191, spot => spot.ring < 96), drawn(191, _ => true)) == 72
 }
 
 test "twigs that merely don't line up make little difference" {
   even = drawn(191, spot => spot.offset < 40 and spot.ring % 4 == 0)
   odd = drawn(191, spot => spot.offset < 40 and spot.ring % 4 == 2)
   expect even != odd and difference(even, odd) < 8
+}
+
+test "an inlet that's too narrow to show in a portrait is closed" {
+  with_inlet_of_1 = drawn(40, spot => spot.ring == 40 and spot.offset < 20)
+  with_inlet_of_2 = drawn(41, spot => spot.ring == 41 and spot.offset < 20)
+  with_inlet_of_3 = drawn(40, spot => spot.ring == 40 and spot.offset < 19)
+  plate = drawn(40, _ => true)
+  expect difference(with_inlet_of_1, plate) == 0
+  expect difference(with_inlet_of_2, plate) == 0
+  expect difference(with_inlet_of_3, plate) == 70
+}
+
+// The cells of the whole plane that are inside the outline, with no wedge, samples or patches.
+fn plain_outline(crystal: Crystal) -> Set<Cell> {
+  extent = crystal.radius() + 2
+  var inside = Set<Cell>(), covered = Set<Cell>()
+  for q in -extent..=extent {
+    for r in -extent..=extent {
+      inside.add(Cell { q, r })
+      if crystal.has(Cell { q, r }) { covered.extend(Cell { q, r }.neighbors()) }
+    }
+  }
+
+  var waiting: List<Cell> = [Cell { q: extent, r: extent }]
+  while waiting.pop() is some(cell) {
+    if covered.has(cell) or not inside.has(cell) { continue }
+    inside.swap_remove(cell)
+    waiting.extend(cell.neighbors())
+  }
+
+  inside
+}
+
+test "grown flakes differ by at least as much, cell for cell, as their outlines say" {
+  set_time_limit(120s)
+  radius = each(40, 110)
+  var rng = random.new(1)
+  crystals = ["dry", "mild,wet:2", "dry,damp:2,dry,wet:2,35", "damp", "wet", "wet,arid"].map(
+    stages => growth.grow(fall.parse(stages).vary(radius, edit rng), 6 * radius)
+  )
+  outlines = crystals.map(crystal => Outline.of(crystal))
+  cells = crystals.map(crystal => plain_outline(crystal))
+  for a in 0..crystals.size {
+    for b in 0..a {
+      both = cells[a].count(cell => cells[b].has(cell))
+      either = cells[a].size + cells[b].size - both
+      plain = 100 * (either - both) / either
+
+      // Patches forgive twigs that don't line up, so they find a little less.
+      expect plain - 4 <= difference(outlines[a], outlines[b]) <= plain
+    }
+  }
 }

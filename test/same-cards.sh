@@ -19,5 +19,5 @@ diff - sums <<END
 1041455136 120015 stars/005-eve.ppm
 2515442194 120015 stars/006-fay.ppm
 3109635786 120015 stars/007-gus.ppm
-1084612403 120015 stars/008-hal.ppm
+3830370233 120015 stars/008-hal.ppm
 END
