@@ -29,7 +29,8 @@
   gusts of 7 more. A stage that comes to less than one cell of radius may be skipped.
 - An outline is the one that the portrait shows, whose edge is a cell thick and closes any inlet
   less than three cells wide. It's the same whatever `--pixels` is.
-- Outlines are compared in patches a 24th of the radius wide. Holes, ridges and colors don't count.
+- Outlines are compared in patches a 24th of the radius wide. Holes, ridges and colors never make
+  two flakes differ. They have to differ enough both with their holes filled and with them left open.
 - The grid reaches 100 cells past five times the radius. A flake that the border stops early is still
   judged and saved, and its line of output says so, as it does for a flake that was regrown.
 - Every portrait shows its flake upright and filling the frame, under one of six color filters.

@@ -9,24 +9,34 @@ const patches_per_radius = 24
 const patch_count = patches_per_radius * patches_per_radius / 2
 const samples_per_side = 8  // A patch is sampled at this many points along each of its sides.
 
-// For each patch of the wedge, how many of its samples are inside the outline.
-pub data Outline { patches: [u8; patch_count] }
+// For each patch of the wedge, how many of its samples are covered.
+pub data Shape { patches: [u8; patch_count] }
+
+// `solid` is all that's inside the outline, and `lace` is the same without its holes.
+pub data Outline { solid: Shape, lace: Shape }
 
 pub fn Outline.of(crystal: Crystal) -> Outline {
   last_ring = crystal.radius() + 2  // This is the first ring that the edge doesn't reach.
-  outside = air_around(with_edge(crystal), last_ring)
+  covered = with_edge(crystal)
+  outside = air_around(covered, last_ring)
+  Outline {
+    solid: Shape.of(last_ring, spot => not outside.has(spot)),
+    lace: Shape.of(last_ring, spot => covered.has(spot)),
+  }
+}
+
+fn Shape.of(last_ring: Int, covers: fn(Spot) -> Bool) -> Shape {
   steps = patches_per_radius * samples_per_side
   var patches = [u8(0); patch_count]
   for r in 0..steps / 2 {
     for q in r..steps - r {
-      spot = Cell { q: q * last_ring / steps, r: r * last_ring / steps }.fold()
-      if not outside.has(spot) {
+      if covers(Cell { q: q * last_ring / steps, r: r * last_ring / steps }.fold()) {
         patches[r / samples_per_side * patches_per_radius + q / samples_per_side] += 1
       }
     }
   }
 
-  Outline { patches }
+  Shape { patches }
 }
 
 // A portrait draws the edge of the ice over the cells that touch it. That thickens every branch,
@@ -57,10 +67,22 @@ fn air_around(covered: Set<Spot>, last_ring: Int) -> Set<Spot> {
   reached
 }
 
-// Lay one outline on the other. Of the area that either covers, this is the percentage that only
-// one covers, rounded down.
+// One cell can close off a large bay, and so change the solid shape far more than the eye would
+// notice. So two flakes only differ by as much as their lace does too.
 pub fn difference(a: Outline, b: Outline) -> Int {
   claim result == percent_apart(a, b)
+
+  min(shape_difference(a.solid, b.solid), shape_difference(a.lace, b.lace))
+}
+
+pub spec fn percent_apart(a: Outline, b: Outline) -> Int {
+  min(shapes_apart(a.solid, b.solid), shapes_apart(a.lace, b.lace))
+}
+
+// Lay one shape on the other. Of the area that either covers, this is the percentage that only
+// one covers, rounded down.
+fn shape_difference(a: Shape, b: Shape) -> Int {
+  claim result == shapes_apart(a, b)
 
   var only_one = 0, either = 0
   for at in 0..patch_count {
@@ -73,18 +95,18 @@ pub fn difference(a: Outline, b: Outline) -> Int {
   if either == 0 { 0 } else { 100 * only_one / either }
 }
 
-pub spec fn percent_apart(a: Outline, b: Outline) -> Int {
+spec fn shapes_apart(a: Shape, b: Shape) -> Int {
   either = area_of_either(a, b, patch_count)
   if either == 0 { 0 } else { 100 * area_of_only_one(a, b, patch_count) / either }
 }
 
 // These two add up the first `count` patches.
-spec fn area_of_either(a: Outline, b: Outline, count: Int) -> Int {
+spec fn area_of_either(a: Shape, b: Shape, count: Int) -> Int {
   if count <= 0 or count > patch_count { return 0 }
   area_of_either(a, b, count - 1) + max(a.patches[count - 1], b.patches[count - 1])
 }
 
-spec fn area_of_only_one(a: Outline, b: Outline, count: Int) -> Int {
+spec fn area_of_only_one(a: Shape, b: Shape, count: Int) -> Int {
   if count <= 0 or count > patch_count { return 0 }
   (x, y) = (a.patches[count - 1], b.patches[count - 1])
   area_of_only_one(a, b, count - 1) + max(x, y) - min(x, y)
@@ -94,10 +116,11 @@ pub proof fn difference_is_fair(a: Outline, b: Outline) {
   claim percent_apart(a, a) == 0
   claim percent_apart(a, b) == percent_apart(b, a)
 
-  areas_are_fair(a, b, patch_count)
+  areas_are_fair(a.solid, b.solid, patch_count)
+  areas_are_fair(a.lace, b.lace, patch_count)
 }
 
-proof fn areas_are_fair(a: Outline, b: Outline, count: Int) {
+proof fn areas_are_fair(a: Shape, b: Shape, count: Int) {
   claim area_of_only_one(a, a, count) == 0
   claim area_of_only_one(a, b, count) == area_of_only_one(b, a, count)
   claim area_of_either(a, b, count) == area_of_either(b, a, count)

@@ -20,7 +20,8 @@ test "size makes no difference" {
 }
 
 test "a hole in the ice isn't part of the outline" {
-  expect drawn(40, spot => spot.ring == 40) == drawn(40, _ => true)
+  (hollow, plate) = (drawn(40, spot => spot.ring == 40), drawn(40, _ => true))
+  expect hollow.solid == plate.solid and difference(hollow, plate) == 0
 }
 
 test "a plate of half the width has a quarter of the area" {
@@ -44,8 +45,10 @@ test "an inlet that's too narrow to show in a portrait is closed" {
   expect difference(with_inlet_of_3, plate) == 70
 }
 
-// The cells of the whole plane that are inside the outline, with no wedge, samples or patches.
-fn plain_outline(crystal: Crystal) -> Set<Cell> {
+// An outline as cells of the whole plane, with no wedge, samples or patches.
+data PlainOutline { solid: Set<Cell>, lace: Set<Cell> }
+
+fn plain_outline(crystal: Crystal) -> PlainOutline {
   extent = crystal.radius() + 2
   var inside = Set<Cell>(), covered = Set<Cell>()
   for q in -extent..=extent {
@@ -62,7 +65,13 @@ fn plain_outline(crystal: Crystal) -> Set<Cell> {
     waiting.extend(cell.neighbors())
   }
 
-  inside
+  PlainOutline { solid: inside, lace: covered }
+}
+
+fn plain_difference(a: Set<Cell>, b: Set<Cell>) -> Int {
+  both = a.count(cell => b.has(cell))
+  either = a.size + b.size - both
+  100 * (either - both) / either
 }
 
 test "grown flakes differ by at least as much, cell for cell, as their outlines say" {
@@ -76,12 +85,20 @@ test "grown flakes differ by at least as much, cell for cell, as their outlines 
   cells = crystals.map(crystal => plain_outline(crystal))
   for a in 0..crystals.size {
     for b in 0..a {
-      both = cells[a].count(cell => cells[b].has(cell))
-      either = cells[a].size + cells[b].size - both
-      plain = 100 * (either - both) / either
+      solid = plain_difference(cells[a].solid, cells[b].solid)
+      lace = plain_difference(cells[a].lace, cells[b].lace)
 
       // Patches forgive twigs that don't line up, so they find a little less.
-      expect plain - 4 <= difference(outlines[a], outlines[b]) <= plain
+      expect solid - 4 <= shape_difference(outlines[a].solid, outlines[b].solid) <= solid
+      expect lace - 4 <= shape_difference(outlines[a].lace, outlines[b].lace) <= lace
     }
   }
+}
+
+test "one cell that closes off a large bay doesn't make another flake" {
+  // The walls of the bay meet at offset 47, and each of these is a cell longer than the last.
+  length = each(43..=47)
+  shorter = drawn(94, spot => spot.ring == 94 and spot.offset < length)
+  longer = drawn(94, spot => spot.ring == 94 and spot.offset <= length)
+  expect difference(shorter, longer) <= 1
 }

@@ -14,7 +14,7 @@ diff - sums <<END
 1820533334 4320017 plain/003-ann.ppm
 1779085004 120015 stars/001-ann.ppm
 659429440 120015 stars/002-bo.ppm
-1666400212 120015 stars/003-cy.ppm
+216386104 120015 stars/003-cy.ppm
 3682960620 120015 stars/004-dee.ppm
 1041455136 120015 stars/005-eve.ppm
 2515442194 120015 stars/006-fay.ppm
