@@ -29,12 +29,13 @@ times as much to the radius as `damp` does. Each card gets its own variation of 
 |-|-|-|
 | `--seed` | 1 | Another seed gives other flakes and colors. |
 | `--min-difference` | 15 | Lay two outlines on each other, at the same size. Of the area that either covers, at least this percentage must be covered by only one. |
-| `--tries` | 20 | How many flakes to grow for a card before giving up on it. |
+| `--tries` | 100 | How many flakes to grow for a card before giving up on it. |
 | `--radius` | 240 | The crystal's radius in cells, up to 1,000. Larger ones have finer detail. |
 | `--pixels` | 1200 | The picture's width and height, up to 10,000. |
 
-With the defaults, 200 cards take about a minute on four cores. Dry air and large crystals are
-slower: one arid flake takes 2 seconds, or 15 at radius 500.
+With the defaults, 60 cards take half a minute on four cores, and 200 about three minutes, since
+later cards need more tries. Dry air and large crystals are slower: one arid flake takes 2 seconds,
+or 15 at radius 500.
 
 The exit code is 0 if everyone got a flake. It's 1 if some didn't, and they're named on standard
 error. It's 2 for a bad option, list or folder, and 3 if a picture or a line couldn't be written.

@@ -21,7 +21,7 @@ data Options {
   fall: Text = "dry,damp:2,dry,wet:2,35",
   seed: Int = 1,                       // another seed gives other flakes
   min_difference: MinDifference = 15,  // how much any two outlines have to differ
-  tries: Tries = 20,                   // how many flakes to grow for a card before giving up
+  tries: Tries = 100,                  // how many flakes to grow for a card before giving up
   radius: Radius = 240,                // a larger crystal has finer detail, and takes longer
   pixels: Pixels = 1200,               // the width and height of a portrait
 }
