@@ -59,3 +59,8 @@ error. It's 2 for a bad option, list or folder, and 3 if a picture or a line cou
 - Reading and varying a fall, the optics, the PPM files, the messages, and two runs into one folder.
 
 That growth always ends isn't proved.
+
+One check is too slow for `stet test --scripts`. Run it after a change to growth, outlines or optics:
+
+    stet build -o tmp/snowflake
+    PROGRAM=$PWD/tmp/snowflake stet run slow/sixty-cards.stet
