@@ -45,6 +45,28 @@ test "a shortfall names everyone who got no flake" with scenarios {
   })
 }
 
+test "a flake that's too like an earlier one is regrown, up to --tries times" with scenarios {
+  with_tool(() => {
+    picky = "--fall mild,wet:2 --radius 48 --pixels 8 --seed 2 --min-difference 8"
+    served = CommandResult { stdout: "001-ann.ppm\n002-bo.ppm, on try 4\n" }
+    expect run_command("-o four {picky} --tries 4", input: "Ann\nBo") == served
+    expect run_command("-o nine {picky} --tries 9", input: "Ann\nBo") == served
+
+    // With one try fewer, Bo goes without, and the next card is still served.
+    short = run_command("-o three {picky} --tries 3", input: "Ann\nBo\nCy")
+    expect short.exit_code == 1 and short.stdout == "001-ann.ppm\n003-cy.ppm, on try 3\n"
+    expect short.stderr.starts_with("no flake for card 2, Bo\nsnowflake: 1 of 3 cards")
+    expect read_file_bytes("three/002-bo.ppm") is none
+    expect read_file_bytes("three/003-cy.ppm") is not none
+
+    // Alone, Bo gets the flake that was refused.
+    expect run_command("-o alone {picky}", input: "Bo") == CommandResult { stdout: "001-bo.ppm\n" }
+    regrown = read_file_bytes("four/002-bo.ppm") else panic("Bo has no portrait")
+    expect read_file_bytes("nine/002-bo.ppm") == regrown
+    expect read_file_bytes("alone/001-bo.ppm") is some(refused) and refused != regrown
+  })
+}
+
 test "a folder that has files in it is left alone" with scenarios {
   with_tool(() => {
     write_file("cards/001-ann.ppm", "mine")
