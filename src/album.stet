@@ -11,10 +11,13 @@ pub type Album { pub readonly min_difference: MinDifference, pub readonly outlin
 
 pub fn Album.new(min_difference: MinDifference) -> Album { Album { min_difference, outlines: [] } }
 
+pub spec fn has_room_for(album: Album, candidate: Outline) -> Bool {
+  every kept in album.outlines { percent_apart(kept, candidate) >= album.min_difference }
+}
+
 // Keeps the outline and returns true, unless it's too like one that's already here.
 pub fn Album.accept(edit self, take candidate: Outline) -> Bool {
-  claim result
-    == every kept in old @outlines { percent_apart(kept, old candidate) >= @min_difference }
+  claim result == has_room_for(old self, old candidate)
   claim @outlines == if result { old @outlines + [old candidate] } else { old @outlines }
   claim @min_difference == old @min_difference
 

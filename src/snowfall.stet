@@ -1,7 +1,7 @@
 // Finds a flake for each card, regrowing those that are too like an earlier one.
 import parallel
 import random
-import ./album { Album, MinDifference }
+import ./album { Album, MinDifference, has_room_for }
 import ./cards { Card }
 import ./crystal { Crystal }
 import ./fall { Fall }
@@ -14,7 +14,14 @@ pub type Tries = Int where it >= 1
 pub data Order { fall: Fall, seed: Int, radius: Size, min_difference: MinDifference, tries: Tries }
 
 // `attempt` counts from 1.
-pub data Flake { attempt: Int, crystal: Crystal, outline: Outline, lamp: Lamp }
+pub type Flake {
+  pub readonly attempt: Int,
+  pub readonly crystal: Crystal,
+  pub readonly outline: Outline,
+  pub readonly lamp: Lamp,
+}
+  // The outline that's judged is this crystal's own.
+  claim @outline == Outline.of(@crystal)
 
 // Flakes are grown ahead of need, this many at once. They're still judged in order, so this only
 // affects the speed.
@@ -32,8 +39,33 @@ fn Order.grow(self, card: Card, attempt: Int) -> Flake {
   Flake { attempt, outline: Outline.of(crystal), crystal, lamp }
 }
 
+// The flake of one of the card's tries, for claims to name. It's none beyond the order's tries.
+fn Order.flake_of(self, card: Card, attempt: Int) -> Flake? {
+  if 1 <= attempt <= @tries { @grow(card, attempt) } else { none }
+}
+
+// Whether each of the card's first `count` tries is too like a flake in the album.
+spec fn are_refused(order: Order, card: Card, count: Int, album: Album) -> Bool {
+  every attempt: Int {
+    if 1 <= attempt <= count {
+      order.flake_of(card, attempt) is some(flake) and not has_room_for(album, flake.outline)
+    }
+  }
+}
+
+// A card is due the earliest of its own tries that differs enough, or nothing if none does.
+pub spec fn is_due(order: Order, card: Card, album: Album, given: Flake?) -> Bool {
+  flake = given else return are_refused(order, card, order.tries, album)
+  identical(given, order.flake_of(card, flake.attempt))
+    and has_room_for(album, flake.outline)
+    and are_refused(order, card, flake.attempt - 1, album)
+}
+
 // Returns the card's earliest flake that the album accepts, or none if its tries run out.
 fn Order.find_flake(self, card: Card, take first: Flake, edit album: Album) -> Flake? {
+  proved require identical(some(first), @flake_of(card, 1))
+
+  claim is_due(self, card, old album, result)
   claim album.outlines
     == if result is some(flake) { old album.outlines + [flake.outline] } else { old album.outlines }
   claim album.min_difference == old album.min_difference
@@ -41,9 +73,14 @@ fn Order.find_flake(self, card: Card, take first: Flake, edit album: Album) -> F
   if album.accept(first.outline) { return first }
   var tried = 1
   while tried < @tries {
+    invariant 1 <= tried <= @tries and identical(album, old album)
+    invariant are_refused(self, card, tried, old album)
+
     count = min(retries_at_once, @tries - tried)
     retries = parallel.filled_by(count, later => @grow(card, tried + later + 1))
-    for flake in take retries {
+    for later, flake in take retries {
+      invariant identical(album, old album) and are_refused(self, card, tried + later, old album)
+
       if album.accept(flake.outline) { return flake }
     }
 
@@ -63,6 +100,9 @@ pub type Snowfall {
   album: Album,
 }
   claim @album.min_difference == @order.min_difference
+  claim every ahead, flake in @first_tries {
+    @cards.get(@settled + ahead) is some(card) and identical(some(flake), @order.flake_of(card, 1))
+  }
 
 pub fn Snowfall.new(take order: Order, cards: [Card]) -> Snowfall {
   Snowfall { album: Album.new(order.min_difference), order, cards, settled: 0, first_tries: [] }
@@ -70,6 +110,9 @@ pub fn Snowfall.new(take order: Order, cards: [Card]) -> Snowfall {
 
 // Call this once for each card, in the list's order. Returns none if the card's tries run out.
 pub fn Snowfall.next_flake(edit self) -> Flake? {
+  claim is_due(@order, @cards[old @settled], old @album, result)
+  claim @settled == old @settled + 1 and @order == old @order and @cards == old @cards
+
   // Each flake that's handed out is in the album for good.
   claim @album.outlines
     == if result is some(flake) {
