@@ -5,6 +5,7 @@ import system
 import ./album { MinDifference }
 import ./cards { Card }
 import ./fall
+import ./outline { Outline, percent_apart }
 import ./portrait
 import ./snowfall { Flake, Order, Snowfall, Tries }
 
@@ -60,9 +61,18 @@ fn reserve_folder(folder: Path) -> io.Lock {
   lock
 }
 
+fn portrait_path(options: Options, card: Card) -> Path { "{options.out.path()}/{card.file_name()}" }
+
 fn save_portrait(options: Options, card: Card, flake: Flake) {
+  // It saves one file, under this card's name, with the picture of this flake's crystal.
+  claim if succeeds { io.save_new returned _ and io.save_new.calls.size == 1 }
+  claim before io.save_new(path, bytes, _) {
+    path == portrait_path(options, card)
+      and bytes == portrait.ppm(flake.crystal, flake.lamp, options.pixels)
+  }
+
   picture = portrait.ppm(flake.crystal, flake.lamp, options.pixels)
-  io.save_new("{options.out.path()}/{card.file_name()}", picture)
+  io.save_new(portrait_path(options, card), picture)
   io.write_stdout(
     "{card.file_name()}{remarks(flake.attempt, flake.crystal.radius(), options.radius)}\n"
   )
@@ -79,8 +89,14 @@ fn remarks(attempt: Int, radius: Int, wanted_radius: Int) -> Text {
 }
 
 fn report_miss(card: Card) {
+  claim any io.print_error(line) returned _ {
+    line == "no flake for card {card.number}, {card.name}"
+  }
+
   io.print_error("no flake for card {card.number}, {card.name}")
 }
+
+spec fn cards_settled() -> Int { save_portrait.calls.size + report_miss.calls.size }
 
 // Returns the number of cards that got no flake.
 fn make_cards(options: Options, take order: Order, list: [Card]) -> Int {
@@ -91,9 +107,31 @@ fn make_cards(options: Options, take order: Order, list: [Card]) -> Int {
 
   claim if succeeds { report_miss.calls.size == result }
 
+  // They go in the list's order, so none is settled twice, and each gets a flake of its own.
+  claim before save_portrait(_, card, flake) {
+    list.get(cards_settled()) == card
+      and identical(some(flake), (old order).flake_of(card, flake.attempt))
+  }
+
+  claim before report_miss(card) {
+    list.get(cards_settled()) == card and last Snowfall.next_flake returned none
+  }
+
+  // No crystal is photographed whose outline is too like one that has been saved.
+  claim before save_portrait(_, _, flake) {
+    every save_portrait(_, _, earlier) returned _ {
+      percent_apart(Outline.of(earlier.crystal), Outline.of(flake.crystal))
+        >= old order.min_difference
+    }
+  }
+
   var snowfall = Snowfall.new(order, list), missed = 0
   for at, card in list {
     invariant save_portrait.calls.size + missed == at and report_miss.calls.size == missed
+    invariant snowfall.settled == at and snowfall.cards == list and snowfall.order == old order
+    invariant every save_portrait(_, _, saved) returned _ {
+      snowfall.album.outlines.has(saved.outline)
+    }
 
     if snowfall.next_flake() is some(flake) {
       save_portrait(options, card, flake)
@@ -108,6 +146,18 @@ fn make_cards(options: Options, take order: Order, list: [Card]) -> Int {
 
 fn run(options: Options) {
   claim if succeeds { make_cards returned 0 }
+
+  // The cards are made once, for the whole list, as the options ask.
+  claim make_cards.calls.size <= 1
+  claim before make_cards(_, order, list) {
+    order.fall == fall.parse(options.fall)
+      and order.seed == options.seed
+      and order.radius == options.radius
+      and order.min_difference == options.min_difference
+      and order.tries == options.tries
+      and last read_cards returned found
+      and found == list
+  }
 
   order = Order {
     fall: fall.parse(options.fall) catch e { fail bad_input("{e}") },
@@ -142,6 +192,13 @@ fn main() -> u8 {
     io.list_names,
     io.save_new,
   ]
+
+  // No picture is saved by a way that the claims above don't cover.
+  claim never uses io.save_new except [save_portrait]
+  claim never uses save_portrait except [make_cards]
+  claim never uses make_cards except [run]
+
+  claim if run failed _ { result != 0 }
 
   options = cli.read<Options>("snowflake") catch e { return cli.report(e) }
   run(options) catch failure {

@@ -40,7 +40,7 @@ fn Order.grow(self, card: Card, attempt: Int) -> Flake {
 }
 
 // The flake of one of the card's tries, for claims to name. It's none beyond the order's tries.
-fn Order.flake_of(self, card: Card, attempt: Int) -> Flake? {
+pub fn Order.flake_of(self, card: Card, attempt: Int) -> Flake? {
   if 1 <= attempt <= @tries { @grow(card, attempt) } else { none }
 }
 
@@ -93,11 +93,11 @@ fn Order.find_flake(self, card: Card, take first: Flake, edit album: Album) -> F
 // An order that's being filled. `first_tries` has been grown ahead, for the cards from `settled`
 // on.
 pub type Snowfall {
-  order: Order,
-  cards: [Card],
-  settled: Size,
+  pub readonly order: Order,
+  pub readonly cards: [Card],
+  pub readonly settled: Size,
   first_tries: List<Flake>,
-  album: Album,
+  pub readonly album: Album,
 }
   claim @album.min_difference == @order.min_difference
   claim every ahead, flake in @first_tries {
