@@ -31,16 +31,38 @@ pub fn Crystal.radius(self) -> Int {
   radius
 }
 
+pub spec fn touches_ice(crystal: Crystal, spot: Spot) -> Bool {
+  opaque
+
+  any other: Spot {
+    crystal.ice.has(other) and is_beside(spot.ring - spot.offset, spot.offset, other)
+  }
+}
+
+fn Crystal.ice_beside(self, spot: Spot) -> Spot? {
+  claim if touches_ice(self, spot) { result is not none }
+  claim if result is some(other) {
+    @ice.has(other) and is_beside(spot.ring - spot.offset, spot.offset, other)
+  }
+
+  spot.cell().neighbors().first_where(cell => @has(cell))?.fold()
+}
+
 // Freezes the spot, and so all of its images around the crystal.
 pub fn Crystal.freeze(edit self, spot: Spot, thickness: F64) {
   require not @ice.has(spot)
 
+  // The program never trips the check above or the panic below. They're only there for tests.
+  proved require not @ice.has(spot) and touches_ice(self, spot)
+
   claim @ice.has(spot)
   claim every other: Spot { other == spot or @ice.has(other) == (old @ice).has(other) }
+  claim every other: Spot {
+    if touches_ice(old self, other) { touches_ice(self, other) }
+  }
 
-  touched = spot.cell().neighbors().first_where(cell => @has(cell))
-    else panic("only a cell that touches the crystal can freeze")
-  @ice[spot] = Ice { order: @ice.size, parent: touched.fold(), thickness }
+  parent = @ice_beside(spot) else panic("only a cell that touches the crystal can freeze")
+  @ice[spot] = Ice { order: @ice.size, parent, thickness }
 }
 
 pub proof fn is_symmetric(crystal: Crystal, cell: Cell) {

@@ -1,6 +1,6 @@
 // Grows a crystal: vapor diffuses, gathers on the ice as a film, and freezes.
 import ./air { Air, Film }
-import ./crystal { Crystal }
+import ./crystal { Crystal, touches_ice }
 import ./hex { Spot }
 import ./vapor { Vapor }
 
@@ -8,6 +8,12 @@ import ./vapor { Vapor }
 data Site { spot: Spot, icy_sides: Int = 0, film: Film = Film {} }
 
 type Growth { crystal: Crystal, vapor: Vapor, sites: Map<Spot, Site>, radius: Int = 0 }
+  // Every site is air that touches the crystal, so it's free to freeze.
+  claim every spot, site in @sites { site.spot == spot and is_site(@crystal, spot) }
+
+spec fn is_site(crystal: Crystal, spot: Spot) -> Bool {
+  not crystal.ice.has(spot) and touches_ice(crystal, spot)
+}
 
 // Grows a crystal on a grid that ends at the ring `border`. `airs[n]` is the air while the
 // crystal's radius is n, so its final radius is `airs.size`, unless the border stops it first.
@@ -29,6 +35,10 @@ fn Growth.step(edit self, air: Air) {
   // Every site decides before any freezes, so their order makes no difference.
   var frozen = List<Site>()
   for _, edit site in @sites {
+    invariant every spot, other in @sites { other.spot == spot and is_site(@crystal, spot) }
+    invariant every done in frozen { is_site(@crystal, done.spot) and not _rest.has(done.spot) }
+    invariant frozen.all_distinct(done => done.spot)
+
     arrived = @vapor.collected(site.spot, site.icy_sides) * air.density()
     site.film.condense(arrived)
     if air.freezes(site.icy_sides, site.film, arrived) {
@@ -38,7 +48,11 @@ fn Growth.step(edit self, air: Air) {
     }
   }
 
-  for site in frozen {
+  for at, site in frozen {
+    invariant every spot, other in @sites { other.spot == spot and is_site(@crystal, spot) }
+    invariant every i in 0..at { @crystal.ice.has(frozen[i].spot) }
+    invariant every i in at..frozen.size { is_site(@crystal, frozen[i].spot) }
+
     _ = @sites.swap_remove(site.spot)
     @crystal.freeze(site.spot, air.thickness(site.film))
     @vapor.seal(site.spot)
@@ -49,9 +63,14 @@ fn Growth.step(edit self, air: Air) {
 }
 
 fn Growth.open_sites_around(edit self, frozen: Spot) {
+  proved require @crystal.ice.has(frozen)
+
+  claim identical(@crystal, old @crystal)
+
   for cell in frozen.cell().neighbors() {
     if @crystal.has(cell) { continue }
     spot = cell.fold()
+    proof hex.touching_is_mutual(frozen, cell, spot)
     edit site = @sites.get_or_insert(spot, Site { spot })
     site.icy_sides = cell.neighbors().count(other => @crystal.has(other))
   }

@@ -76,6 +76,14 @@ pub spec fn is_beside(q: Int, r: Int, spot: Spot) -> Bool {
     or folds_to(q + 1, r - 1, spot)
 }
 
+// A spot is beside each spot that one of its neighbors folds to.
+pub proof fn touching_is_mutual(first: Spot, neighbor: Cell, second: Spot) {
+  require touches(Cell { q: first.ring - first.offset, r: first.offset }, neighbor),
+    folds_to(neighbor.q, neighbor.r, second)
+
+  claim is_beside(second.ring - second.offset, second.offset, first)
+}
+
 // If two spots touch in the wedge, then each image of the first touches an image of the second.
 pub proof fn images_touch(image: Cell, first: Spot, second: Spot) {
   require folds_to(image.q, image.r, first),
