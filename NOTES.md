@@ -33,6 +33,7 @@
   two flakes differ. They have to differ enough both with their holes filled and with them left open.
 - The grid reaches 100 cells past five times the radius. A flake that the border stops early is still
   judged and saved, and its line of output says so, as it does for a flake that was regrown.
+- A flake that gains no ring in 100,000 steps is stopped, and treated in the same way.
 - Every portrait shows its flake upright and filling the frame, under one of six color filters.
 - A second run into a folder that's in use is refused.
 - If a run stops early, the portraits that it has saved stay.

@@ -15,20 +15,40 @@ spec fn is_site(crystal: Crystal, spot: Spot) -> Bool {
   not crystal.ice.has(spot) and touches_ice(crystal, spot)
 }
 
+pub type Ending = full_grown | at_border | stalled
+
+pub data Grown { crystal: Crystal, ending: Ending }
+
+// Nothing in the physics promises that a film ever freezes, so growth gives up after this many
+// steps without a new ring. It's far more than any air has been seen to need.
+const steps_per_ring = 100_000
+
 // Grows a crystal on a grid that ends at the ring `border`. `airs[n]` is the air while the
-// crystal's radius is n, so its final radius is `airs.size`, unless the border stops it first.
-pub fn grow(airs: [Air], border: Int) -> Crystal {
+// crystal's radius is n, so its radius is `airs.size` once it's full grown.
+pub fn grow(airs: [Air], border: Int, patience: Size = steps_per_ring) -> Grown {
+  claim terminates
+
   var growth = Growth { crystal: Crystal.new(), vapor: Vapor.new(border), sites: Map() }
   growth.open_sites_around(crystal.seed)
-  while growth.radius < airs.size and not growth.vapor.is_at_border() {
-    growth.step(airs[growth.radius])
+  var steps_left = patience
+  while growth.radius < airs.size {
+    decreases (max(airs.size - growth.radius, 0), steps_left)
+
+    if growth.vapor.is_at_border() { return Grown { crystal: growth.crystal, ending: :at_border } }
+    if steps_left == 0 { return Grown { crystal: growth.crystal, ending: :stalled } }
+
+    radius = growth.radius
+    growth.step(airs[radius])
+    steps_left = if growth.radius > radius { patience } else { steps_left - 1 }
   }
 
-  growth.crystal
+  Grown { crystal: growth.crystal, ending: :full_grown }
 }
 
 fn Growth.step(edit self, air: Air) {
   proved require not @vapor.is_at_border()
+
+  claim @radius >= old @radius
 
   @vapor.diffuse()
 
@@ -65,7 +85,7 @@ fn Growth.step(edit self, air: Air) {
 fn Growth.open_sites_around(edit self, frozen: Spot) {
   proved require @crystal.ice.has(frozen)
 
-  claim identical(@crystal, old @crystal)
+  claim identical(@crystal, old @crystal) and @radius == old @radius
 
   for cell in frozen.cell().neighbors() {
     if @crystal.has(cell) { continue }

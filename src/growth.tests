@@ -13,27 +13,41 @@ fn fullness(grown: Crystal) -> F64 {
 }
 
 test "dry air grows a plate, and damp air grows branches" {
-  expect fullness(grow(steady(0.1, 24), 200)) == 1.0
-  expect fullness(grow(steady(0.8, 160), 400)) < 0.65
+  expect fullness(grow(steady(0.1, 24), 200).crystal) == 1.0
+  expect fullness(grow(steady(0.8, 160), 400).crystal) < 0.65
 }
 
 type Airs = List<Air> where it.size <= 6
 type Border = Int where 1 <= it <= 40
 
 test "a crystal grows to its radius and no further" (airs: Airs) {
-  expect grow(airs, 100).radius() == airs.size
+  expect grow(airs, 100).crystal.radius() == airs.size
 }
 
 test "whatever the border lets grow, a far larger grid grows first" (airs: Airs, border: Border) {
-  roomy = grow(airs, 100)
-  for spot, ice in grow(airs, border).ice { expect roomy.ice.get(spot) == ice }
+  roomy = grow(airs, 100).crystal
+  for spot, ice in grow(airs, border).crystal.ice { expect roomy.ice.get(spot) == ice }
 }
 
 test "a near border stops a branching crystal early, and leaves no mark on it" {
-  cramped = grow(steady(0.8, 40), 60)
-  roomy = grow(steady(0.8, 40), 200)
+  cramped = grow(steady(0.8, 40), 60).crystal
+  roomy = grow(steady(0.8, 40), 200).crystal
   expect 10 < cramped.radius() < 40 and roomy.radius() == 40
   for spot, ice in cramped.ice { expect roomy.ice.get(spot) == ice }
+}
+
+test "growth says why it ended" {
+  expect grow(steady(0.8, 40), 200).ending == :full_grown
+  expect grow(steady(0.8, 40), 60).ending == :at_border
+
+  hurried = grow(steady(1.0, 10) + steady(0.0, 30), 300, patience: 20)
+  expect hurried.ending == :stalled and 10 <= hurried.crystal.radius() < 40
+}
+
+test "the slowest air needs less than a hundredth of the steps that a ring is allowed" {
+  arid = List.filled(30, Air { humidity: 0.0, warmth: each(0.0, 1.0) })
+  airs = steady(each(0.0, 1.0), 30) + arid
+  expect grow(airs, 400, patience: steps_per_ring / 100).ending == :full_grown
 }
 
 // The same growth on the whole plane, with no wedge, no border and no list of sites. Returns the
@@ -76,7 +90,7 @@ fn plain_growth(airs: [Air]) -> Map<Cell, F64> {
 test "the wedge grows exactly what the whole plane would" {
   airs = steady(0.3, 3) + steady(1.0, 7)
   plane = plain_growth(airs)
-  grown = grow(airs, 100)
+  grown = grow(airs, 100).crystal
   for q in -11..=11 {
     for r in -11..=11 {
       cell = Cell { q, r }

@@ -5,6 +5,7 @@ import system
 import ./album { MinDifference }
 import ./cards { Card }
 import ./fall
+import ./growth { Ending }
 import ./outline { Outline, percent_apart }
 import ./portrait
 import ./snowfall { Flake, Order, Snowfall, Tries }
@@ -74,15 +75,17 @@ fn save_portrait(options: Options, card: Card, flake: Flake) {
   picture = portrait.ppm(flake.crystal, flake.lamp, options.pixels)
   io.save_new(portrait_path(options, card), picture)
   io.write_stdout(
-    "{card.file_name()}{remarks(flake.attempt, flake.crystal.radius(), options.radius)}\n"
+    "{card.file_name()}{remarks(flake.attempt, flake.crystal.radius(), flake.ending)}\n"
   )
 }
 
-fn remarks(attempt: Int, radius: Int, wanted_radius: Int) -> Text {
+fn remarks(attempt: Int, radius: Int, ending: Ending) -> Text {
   var text = ""
   if attempt > 1 { text.add(", on try {attempt}") }
-  if radius < wanted_radius {
-    text.add(", stopped at radius {radius} to stay clear of the border")
+  match ending {
+    :full_grown => {}
+    :at_border => text.add(", stopped at radius {radius} to stay clear of the border")
+    :stalled => text.add(", stopped growing at radius {radius}")
   }
 
   text

@@ -79,7 +79,7 @@ test "grown flakes differ by at least as much, cell for cell, as their outlines 
   radius = each(40, 110)
   var rng = random.new(1)
   crystals = ["dry", "mild,wet:2", "dry,damp:2,dry,wet:2,35", "damp", "wet", "wet,arid"].map(
-    stages => growth.grow(fall.parse(stages).vary(radius, edit rng), 6 * radius)
+    stages => growth.grow(fall.parse(stages).vary(radius, edit rng), 6 * radius).crystal
   )
   outlines = crystals.map(crystal => Outline.of(crystal))
   cells = crystals.map(crystal => plain_outline(crystal))

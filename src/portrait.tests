@@ -15,7 +15,7 @@ test "a portrait is a square PPM" {
 }
 
 test "the crystal reaches nearly to the frame, and never touches it" {
-  plate = growth.grow(List.filled(40, Air { humidity: 0.4, warmth: 0.5 }), 300)
+  plate = growth.grow(List.filled(40, Air { humidity: 0.4, warmth: 0.5 }), 300).crystal
   picture = photograph(plate, 50).last_items(3 * 50 * 50).chunks(3).map(pixel => copy pixel)
   var rng = random.new(1)
   lamp = Lamp.pick(edit rng)

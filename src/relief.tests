@@ -2,7 +2,7 @@ import ./air { Air }
 import ./growth
 
 fn plate() -> Relief {
-  Relief.of(growth.grow(List.filled(16, Air { humidity: 0.3, warmth: 0.5 }), 200))
+  Relief.of(growth.grow(List.filled(16, Air { humidity: 0.3, warmth: 0.5 }), 200).crystal)
 }
 
 test "a plate is covered inside and clear outside" {

@@ -5,7 +5,7 @@ import ./album { Album, MinDifference, has_room_for }
 import ./cards { Card }
 import ./crystal { Crystal }
 import ./fall { Fall }
-import ./growth
+import ./growth { Ending, Grown }
 import ./microscope { Lamp }
 import ./outline { Outline }
 
@@ -17,6 +17,7 @@ pub data Order { fall: Fall, seed: Int, radius: Size, min_difference: MinDiffere
 pub type Flake {
   pub readonly attempt: Int,
   pub readonly crystal: Crystal,
+  pub readonly ending: Ending,
   pub readonly outline: Outline,
   pub readonly lamp: Lamp,
 }
@@ -35,8 +36,8 @@ fn border_for(radius: Int) -> Int { 5 * radius + 100 }
 fn Order.grow(self, card: Card, attempt: Int) -> Flake {
   var rng = random.stream(card.seed(@seed), attempt)
   lamp = Lamp.pick(edit rng)
-  crystal = growth.grow(@fall.vary(@radius, edit rng), border_for(@radius))
-  Flake { attempt, outline: Outline.of(crystal), crystal, lamp }
+  Grown { crystal, ending } = growth.grow(@fall.vary(@radius, edit rng), border_for(@radius))
+  Flake { attempt, outline: Outline.of(crystal), crystal, ending, lamp }
 }
 
 // The flake of one of the card's tries, for claims to name. It's none beyond the order's tries.
