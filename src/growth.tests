@@ -1,3 +1,5 @@
+import random
+import ./fall
 import ./hex { Cell }
 
 fn steady(humidity: F64, radius: Int) -> List<Air> {
@@ -50,51 +52,88 @@ test "the slowest air needs less than a hundredth of the steps that a ring is al
   expect grow(airs, 400, patience: steps_per_ring / 100).ending == :full_grown
 }
 
+const full = 1 << 22
+
+// The vapor on an endless plane. It's undisturbed outside the square of rows that's kept.
+data Plane { extent: Int, levels: List<Int> }
+
+fn Plane.at(self, q: Int, r: Int) -> Int {
+  if q < -@extent or q > @extent or r < -@extent or r > @extent { return full }
+  @levels[(q + @extent) * (2 * @extent + 1) + r + @extent]
+}
+
 // The same growth on the whole plane, with no wedge, no border and no list of sites. Returns the
 // thickness of each cell of ice.
 fn plain_growth(airs: [Air]) -> Map<Cell, F64> {
-  full = 1 << 22
   var ice = Map.of_pairs([(hex.center, 3.0)]), films = Map<Cell, Film>(), radius = 0
-  var disturbed = Map.of_pairs([(hex.center, 0)])
+  var plane = Plane { extent: 0, levels: [0] }, disturbed = 0
   while radius < airs.size {
     now = airs[radius]
-    var next = Map<Cell, Int>(), frozen = Map<Cell, F64>()
-    for cell in Set.of(disturbed.keys().flat_map(each => copy each.neighbors()[..])) {
-      if ice.has(cell) { continue }
-      own = disturbed.get(cell) else full
-      var level = (2 * own + cell.neighbors().sum(other => disturbed.get(other) else full) + 4) / 8
-      sides = cell.neighbors().count(other => ice.has(other))
-      if sides > 0 {
-        arrived = F64(level + sides * own / 8) / F64(full) * now.density()
-        edit film = films.get_or_insert(cell, Film {})
-        film.condense(arrived)
-        if now.freezes(sides, film, arrived) { frozen[cell] = now.thickness(film) }
-        level = 1 + (film.evaporate(now) / now.density() * F64(full)).to_int_clamped()
+    extent = disturbed + 1
+    var levels = List<Int>()
+    for q in -extent..=extent {
+      for r in -extent..=extent {
+        own = plane.at(q, r)
+        var around = 0, sides = 0
+        for (east, north) in [(1, 0), (0, 1), (-1, 1), (-1, 0), (0, -1), (1, -1)] {
+          beside = plane.at(q + east, r + north)
+          around += beside
+          if beside == 0 { sides += 1 }
+        }
+
+        var level = if own == 0 { 0 } else { (2 * own + around + 4) / 8 }
+        if own > 0 and sides > 0 {
+          arrived = F64(level + sides * own / 8) / F64(full) * now.density()
+          edit film = films.get_or_insert(Cell { q, r }, Film {})
+          film.condense(arrived)
+          if now.freezes(sides, film, arrived) {
+            ice[Cell { q, r }] = now.thickness(film)
+            radius = max(radius, (q.abs() + r.abs() + (q + r).abs()) / 2)
+            level = 0
+          } else {
+            level = 1 + (film.evaporate(now) / now.density() * F64(full)).to_int_clamped()
+          }
+        }
+
+        if level != full { disturbed = max(disturbed, max(q.abs(), r.abs())) }
+        levels.push(level)
       }
-
-      if level != full { next[cell] = level }
     }
 
-    for cell, thickness in frozen {
-      ice[cell] = thickness
-      radius = max(radius, (cell.q.abs() + cell.r.abs() + (cell.q + cell.r).abs()) / 2)
-    }
-
-    for cell, _ in ice { next[cell] = 0 }
-    disturbed = next
+    plane = Plane { extent, levels }
   }
 
   ice
 }
 
-test "the wedge grows exactly what the whole plane would" {
-  airs = steady(0.3, 3) + steady(1.0, 7)
+fn expect_plain_growth(airs: [Air]) -> Crystal {
   plane = plain_growth(airs)
-  grown = grow(airs, 100).crystal
-  for q in -11..=11 {
-    for r in -11..=11 {
+  grown = grow(airs, 600).crystal
+  extent = airs.size + 1
+  for q in -extent..=extent {
+    for r in -extent..=extent {
       cell = Cell { q, r }
       expect grown.ice.get(cell.fold())?.thickness == plane.get(cell)
     }
   }
+
+  grown
+}
+
+test "the wedge grows exactly what the whole plane would" {
+  _ = expect_plain_growth(steady(0.3, 3) + steady(1.0, 7))
+}
+
+test "a small flake is the whole plane's in any air" (airs: Airs) { _ = expect_plain_growth(airs) }
+
+test "a flake with side branches is the whole plane's" {
+  set_time_limit(120s)
+  var rng = random.new(1)
+  stages = each("wet", "dry,wet:4", "wet:5,arid")
+  grown = expect_plain_growth(fall.parse(stages).vary(100, edit rng))
+
+  // A side branch has air between it and the arm.
+  expect grown.ice.count((spot, _) => {
+    spot.offset > 0 and not grown.ice.has(Spot { ring: spot.ring, offset: spot.offset - 1 })
+  }) >= 10
 }

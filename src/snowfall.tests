@@ -1,4 +1,5 @@
 import fnv
+import ./air { Air }
 
 fn small_order(seed: Int, min_difference: MinDifference, tries: Tries) -> Order {
   Order { fall: fall.parse("mild,wet:2"), seed, radius: 48, min_difference, tries }
@@ -50,6 +51,15 @@ test "when no two flakes can differ enough, only the first card is served" {
   var snowfall = Snowfall.new(small_order(1, 100, 2), list)
   expect snowfall.next_flake() is not none
   for _ in 1..4 { expect snowfall.next_flake() is none }
+}
+
+// The driest air is the slowest, and draws vapor from farthest away.
+test "the real grid lets the driest flake reach its radius, up to the default of 240" {
+  set_time_limit(300s)
+  radius = each(1, 8, 48, 240)
+  airs = List.filled(radius, Air { humidity: 0.0, warmth: each(0.0, 1.0) })
+  grown = growth.grow(airs, border_for(radius))
+  expect grown.ending == :full_grown and grown.crystal.radius() == radius
 }
 
 // A fingerprint of where a flake's ice is, and how thick, whatever order it froze in.
