@@ -28,3 +28,14 @@ test "the surface is the same after a sixth of a turn" {
     expect (here.slope.rotate(sixth) - there.slope).length() < 0.001
   }
 }
+
+test "a fern's six arms have the same ridges" {
+  fern = Relief.of(growth.grow(List.filled(100, Air { humidity: 0.9, warmth: 0.5 }), 600).crystal)
+  sixth = vec2(0.5, row_spacing)
+  for step in 0..10_000 {
+    point = shading.direction(F32(step)) * F32(step).sqrt()
+    (here, there) = (fern.at(point), fern.at(point.rotate(sixth)))
+    expect (here.cover - there.cover).abs() < 0.001
+    expect (here.slope.rotate(sixth) - there.slope).length() < 0.001
+  }
+}
