@@ -201,6 +201,8 @@ fn main() -> u8 {
   claim never uses save_portrait except [make_cards]
   claim never uses make_cards except [run]
 
+  // Apart from --help, the exit code is 0 only if everyone got a portrait.
+  claim if result == 0 { run returned _ or cli.read<Options> failed _ }
   claim if run failed _ { result != 0 }
 
   options = cli.read<Options>("snowflake") catch e { return cli.report(e) }
