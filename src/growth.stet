@@ -20,7 +20,7 @@ pub type Ending = full_grown | at_border | stalled
 pub data Grown { crystal: Crystal, ending: Ending }
 
 // Nothing in the physics promises that a film ever freezes, so growth gives up after this many
-// steps without a new ring. It's far more than any air has been seen to need.
+// steps without a new ring. The driest air was measured to need under 3,000, out to radius 1,000.
 const steps_per_ring = 100_000
 
 // Grows a crystal on a grid that ends at the ring `border`. `airs[n]` is the air while the

@@ -46,7 +46,7 @@ test "growth says why it ended" {
   expect hurried.ending == :stalled and 10 <= hurried.crystal.radius() < 40
 }
 
-test "the slowest air needs less than a hundredth of the steps that a ring is allowed" {
+test "a small flake in the slowest air needs less than a hundredth of a ring's steps" {
   arid = List.filled(30, Air { humidity: 0.0, warmth: each(0.0, 1.0) })
   airs = steady(each(0.0, 1.0), 30) + arid
   expect grow(airs, 400, patience: steps_per_ring / 100).ending == :full_grown
