@@ -2,7 +2,10 @@
 
 ## Open questions
 - **How different is "enough"?** SPEC.md gives no number, so the card maker can set one. The default
-  of 15% was chosen by eye, and lets the default fall serve a list of 200.
+  of 15% was chosen by eye, and lets the default fall serve a list of 200, given 100 tries for each.
+- **Is a bay behind a hairline inlet inside the outline?** One cell can decide it, so two flakes have
+  to differ enough whether their holes are filled or left open. That refuses more flakes, and long
+  lists take longer.
 - **When does the border "distort" a crystal?** We take the strictest reading: as soon as it could
   make any difference at all.
 - **Is PPM alone enough?** SPEC.md allows SVG or PPM. Refraction is worked out for each pixel, so we
@@ -14,7 +17,7 @@
 3. The edge of the grid leaves no mark on it: a larger grid would have grown the very same ice.
 4. No two people on my list get flakes whose outlines are too alike.
 5. Everyone on my list gets a portrait, or I'm told who didn't.
-6. The same list, fall and seed give me the same cards again.
+6. The same list, fall and seed give me the same cards again, in a later build too.
 7. No file of mine is ever overwritten.
 
 ## Other rules
@@ -30,7 +33,7 @@
 - An outline is the one that the portrait shows, whose edge is a cell thick and closes any inlet
   less than three cells wide. It's the same whatever `--pixels` is.
 - Outlines are compared in patches a 24th of the radius wide. Holes, ridges and colors never make
-  two flakes differ. They have to differ enough both with their holes filled and with them left open.
+  two flakes differ enough.
 - The grid reaches 100 cells past five times the radius. A flake that the border stops early is still
   judged and saved, and its line of output says so, as it does for a flake that was regrown.
 - A flake that gains no ring in 100,000 steps is stopped, and treated in the same way.

@@ -30,7 +30,7 @@ times as much to the radius as `damp` does. Each card gets its own variation of 
 | `--seed` | 1 | Another seed gives other flakes and colors. |
 | `--min-difference` | 15 | Lay two outlines on each other, at the same size. Of the area that either covers, at least this percentage must be covered by only one. |
 | `--tries` | 100 | How many flakes to grow for a card before giving up on it. |
-| `--radius` | 240 | The crystal's radius in cells, up to 1,000. Larger ones have finer detail. |
+| `--radius` | 240 | The crystal's radius in cells, up to 1,000. Larger ones have finer detail. Small ones look more alike: at 100, the default fall serves only about 9 cards. |
 | `--pixels` | 1200 | The picture's width and height, up to 10,000. |
 
 With the defaults, 60 cards take half a minute on four cores, and 200 about three minutes, since
@@ -43,22 +43,41 @@ error. It's 2 for a bad option, list or folder, and 3 if a picture or a line cou
 ## What's proved, and what's tested
 **Proved**
 - A crystal's ice is exactly the same after a sixth of a turn, and in a mirror.
-- All of its ice is joined to the center through ice. This rests on a check, made each time a cell
-  freezes, that the cell touches the crystal.
-- An outline is accepted exactly when it differs enough from all those accepted before, so any two
-  differ enough. Tracing a crystal's outline is only tested.
-- In a run that reaches the end of the list, the portraits saved and the misses reported add up to the
-  number of cards, and any miss fails the run. That each has the right name, and the exit code, are
-  only tested.
+- All of its ice is joined to the center through ice. Growth only ever tries to freeze air that
+  touches the crystal, so the check for that can't stop a run.
+- Growth ends. This rests on a limit that's checked at every step: a flake that gains no ring in
+  100,000 steps is stopped. That a flake reaches its full radius first is only tested.
+- The outlines of any two crystals that a run photographs differ by at least `--min-difference`, as
+  the program traces them. That its tracing matches the pictures is only tested.
+- A card gets the earliest of its own tries that differs enough from all the flakes before it. It
+  goes without only if all `--tries` of them are too like one.
+- Cards are saved or reported in the list's order, none of them twice, and in a run that reaches the
+  end, none is left out. A miss is reported with its card's number and name. A card's file is given
+  the portrait of the crystal that was accepted for it. Reading the list, spelling a file's name and
+  drawing the portrait are only tested.
+- Once the options have been read, the exit code is 0 only if everyone got a portrait.
 - Files are only written by a call that refuses to replace one.
 
 **Only tested**
 - The border leaves no mark. Growth stops before the vapor at the border could change at all, and
-  tests compare the ice, cell for cell, with a larger grid's and with a plain model that has no border.
-- The same input gives the same pictures, on one core or several.
-- Reading and varying a fall, the optics, the PPM files, the messages, and two runs into one folder.
+  tests compare the ice, cell for cell, with a larger grid's and with a plain model that has no border,
+  for branched flakes out to radius 100.
+- The driest air grows a flake to the default radius on the real grid.
+- The traced outlines agree with a plain count of cells on grown flakes, and one cell that closes off
+  a bay doesn't make a flake different.
+- The saved pictures differ enough, when a separate tracer floods their backgrounds. That's tried on 8
+  cards, and on 60 by the slow check below, at the default size. A picture with fewer pixels to a cell
+  can blur an inlet that the program counts as open.
+- A branched flake's portrait shows all of its ice and no more than an edge around it, in one piece,
+  with six arms that match to within a pixel.
+- The same input gives the same pictures, on one core or several, and from one build to the next:
+  five crystals and eleven portraits are compared with saved checksums.
+- Reading and varying a fall, the optics, the PPM files, the other messages and exit codes, and two
+  runs into one folder.
 
-That growth always ends isn't proved.
+**Checked at run time**
+- Indexes, arithmetic and the range of a cell's vapor. It isn't proved that none of these checks can
+  fail. One that did would stop the run with exit code 101.
 
 One check is too slow for `stet test --scripts`. Run it after a change to growth, outlines or optics:
 
