@@ -29,6 +29,13 @@ test "each name gets a portrait, and the same one again from the same seed" with
   })
 }
 
+test "a list whose lines end in a carriage return gives each name a portrait" with scenarios {
+  with_tool(() => {
+    expect run_command("-o cards {small}", input: "Ann\rBo Li\r")
+      == CommandResult { stdout: "001-ann.ppm\n002-bo-li.ppm\n" }
+  })
+}
+
 test "a shortfall names everyone who got no flake" with scenarios {
   with_tool(() => {
     // Arid air grows nothing but hexagons.
