@@ -8,6 +8,35 @@ test "blank lines, spaces and a byte-order mark are dropped" {
   ]
 }
 
+// Every line ending that Unicode has.
+table LineEnd | text: Str {
+  unix        | "\n"
+  windows     | "\r\n"
+  classic_mac | "\r"
+  soft_return | "\u{b}"
+  new_page    | "\u{c}"
+  next_line   | "\u{85}"
+  line        | "\u{2028}"
+  paragraph   | "\u{2029}"
+}
+
+table Person | text: Str {
+  plain      | "Ann"
+  spaced     | "Mr.\u{a0}& Mrs. O'Day"
+  tabbed     | "Li,\tBo"
+  accented   | "Åsa"
+  persian    | "علی\u{200c}رضا"
+  symbol     | "❄\u{fe0f}"
+}
+
+test "everyone gets one card, in order, however their lines end" (lines: List<(Person, LineEnd)>) {
+  cards = from_list(lines.map(((person, end)) => "{person.text}{end.text}").join(""))
+  expect cards.size == lines.size
+  for at, card in cards {
+    expect card.number == at + 1 and card.name == lines[at].0.text
+  }
+}
+
 test "a file is named after its card" {
   expect file_names("Mr. & Mrs. O'Day\nZoë\n雪子\n../../etc\n???")
     == ["001-mr-mrs-o-day.ppm", "002-zoë.ppm", "003-雪子.ppm", "004-etc.ppm", "005.ppm"]
