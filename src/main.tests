@@ -36,6 +36,14 @@ test "a list whose lines end in a carriage return gives each name a portrait" wi
   })
 }
 
+test "a line that only looks blank gets no card" with scenarios {
+  with_tool(() => {
+    expect run_command("-o cards {small}", input: "Ann\n\u{200b}\nBo Li\n")
+      == CommandResult { stdout: "001-ann.ppm\n002-bo-li.ppm\n" }
+    expect run_command("-o nobody {small}", input: "\u{200b}") == refusal("the list has no names")
+  })
+}
+
 test "a shortfall names everyone who got no flake" with scenarios {
   with_tool(() => {
     // Arid air grows nothing but hexagons.
