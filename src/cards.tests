@@ -37,6 +37,29 @@ test "everyone gets one card, in order, however their lines end" (lines: List<(P
   }
 }
 
+// The characters that show nothing, by Unicode's own lists.
+fn unseen_chars() -> List<Char> {
+  var unseen = List<Char>()
+  for found in [
+    unicode.property_ranges("White_Space"),
+    unicode.property_ranges("Default_Ignorable_Code_Point"),
+    unicode.category_ranges("Cc"),
+  ] {
+    ranges = found else panic("Unicode has this list")
+    for range in ranges.chunks(2) {
+      for code in range[0]..=range[1] { unseen.push(Char.of(u32(code)) else panic("it's listed")) }
+    }
+  }
+
+  unseen
+}
+
+test "a line that shows nothing makes no difference to the cards" {
+  for c in unseen_chars() {
+    expect from_list("Ann\n{c} {c}\nBo\n{c}") == from_list("Ann\nBo")
+  }
+}
+
 test "a file is named after its card" {
   expect file_names("Mr. & Mrs. O'Day\nZoë\n雪子\n../../etc\n???")
     == ["001-mr-mrs-o-day.ppm", "002-zoë.ppm", "003-雪子.ppm", "004-etc.ppm", "005.ppm"]
