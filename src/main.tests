@@ -60,6 +60,15 @@ test "a shortfall names everyone who got no flake" with scenarios {
   })
 }
 
+test "a name can't hide the report of a shortfall" with scenarios {
+  with_tool(() => {
+    // This code tells a terminal to conceal all that follows.
+    list = "Ann\n\u{1b}[8mBo\nCy"
+    result = run_command("-o cards --fall arid --radius 8 --pixels 8 --tries 1", input: list)
+    expect result.stderr.starts_with("no flake for card 2, \\x1b[8mBo\nno flake for card 3, Cy\n")
+  })
+}
+
 test "a flake that's too like an earlier one is regrown, up to --tries times" with scenarios {
   with_tool(() => {
     picky = "--fall mild,wet:2 --radius 48 --pixels 8 --seed 2 --min-difference 8"
