@@ -23,6 +23,7 @@
 ## Other rules
 - The list is UTF-8, and any of Unicode's line breaks ends a name, including a lone carriage return.
 - A line of only spaces and invisible characters is skipped, and a list with no names is refused.
+- Control characters in a reported name are written as escapes, such as `\x1b`.
 - A name that's listed twice gets two different flakes.
 - A flake comes from the seed and the name. Adding names at the end changes no earlier card. Any
   other edit changes someone else's flake only if it changes which of their tries is accepted first,

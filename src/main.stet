@@ -93,10 +93,10 @@ fn remarks(attempt: Int, radius: Int, ending: Ending) -> Text {
 
 fn report_miss(card: Card) {
   claim any io.print_error(line) returned _ {
-    line == "no flake for card {card.number}, {card.name}"
+    line == "no flake for card {card.number}, {system.unquoted_line(card.name)}"
   }
 
-  io.print_error("no flake for card {card.number}, {card.name}")
+  io.print_error("no flake for card {card.number}, {system.unquoted_line(card.name)}")
 }
 
 spec fn cards_settled() -> Int { save_portrait.calls.size + report_miss.calls.size }
