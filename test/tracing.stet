@@ -44,15 +44,15 @@ fn percent_apart(a: [u32], b: [u32]) -> F64 {
   100.0 * F64(only_one) / F64(either)
 }
 
-// Runs $PROGRAM at its defaults, and fails unless every name gets a portrait unlike all the others.
-pub fn check_cards(names: [Text]) {
+// Runs $PROGRAM, and fails unless every name gets a portrait unlike all the others.
+pub fn check_cards(names: [Text], radius: Size = 240) {
   program = Env.get("PROGRAM") else fail error.other("PROGRAM isn't set")
   io.with_temp_folder(folder => {
     list: Path = "{folder}/list"
     out: Path = "{folder}/cards"
     io.save(list, names.join("\n"))
     _ = exec.output(
-      "{program} {exec.any_argument(list)} --out {exec.any_argument(out)}",
+      "{program} {exec.any_argument(list)} --out {exec.any_argument(out)} --radius {radius}",
       timeout: 20m,
     )
     compare_portraits(out, names.size)
