@@ -1,9 +1,12 @@
 import random
 import ./fall
 import ./growth
+import ./microscope { Lamp }
+import ./portrait
+import ../test/tracing
 
-// The outline of a crystal with bare arms, and the other spots that `is_ice` chooses.
-fn drawn(radius: Int, is_ice: fn(Spot) -> Bool) -> Outline {
+// A crystal with bare arms, and the other spots that `is_ice` chooses.
+fn drawn_crystal(radius: Int, is_ice: fn(Spot) -> Bool) -> Crystal {
   var crystal = Crystal.new()
   for ring in 1..=radius {
     for offset in 0..hex.spots_in(ring) {
@@ -11,7 +14,11 @@ fn drawn(radius: Int, is_ice: fn(Spot) -> Bool) -> Outline {
     }
   }
 
-  Outline.of(crystal)
+  crystal
+}
+
+fn drawn(radius: Int, is_ice: fn(Spot) -> Bool) -> Outline {
+  Outline.of(drawn_crystal(radius, is_ice))
 }
 
 test "size makes no difference" {
@@ -101,4 +108,27 @@ test "one cell that closes off a large bay doesn't make another flake" {
   shorter = drawn(94, spot => spot.ring == 94 and spot.offset < length)
   longer = drawn(94, spot => spot.ring == 94 and spot.offset <= length)
   expect difference(shorter, longer) <= 1
+}
+
+fn pictured(crystal: Crystal) -> List<u32> {
+  var rng = random.new(1)
+  tracing.trace_outline(portrait.ppm(crystal, Lamp.pick(edit rng), tracing.pixels))
+}
+
+test "in a small flake or a large one, a bay counts for no more than the portrait shows" {
+  set_time_limit(300s)
+  radius = each(100, 240, 360, 500, 720, 1000)
+  plate = drawn_crystal(radius, _ => true)
+  (plate_outline, plate_picture) = (Outline.of(plate), pictured(plate))
+  for inlet in 2..=7 {
+    bayed = drawn_crystal(radius, spot => {
+      10 * spot.ring >= 9 * radius and spot.ring - 2 * spot.offset > inlet
+    })
+
+    counted = difference(Outline.of(bayed), plate_outline)
+    expect F64(counted) <= tracing.percent_apart(pictured(bayed), plate_picture).ceil()
+
+    // The widest inlet shows in every portrait, and its bay is most of the plate.
+    if inlet == 7 { expect counted >= 70 }
+  }
 }

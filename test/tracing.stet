@@ -4,12 +4,12 @@ import error
 import exec
 import io
 
-const pixels = 1200
+pub const pixels = 1200
 const min_difference = 15
 
 // Returns a bit for each pixel, which is set inside the outline. The background fades so gently
 // that it can be flooded from a corner, and the dark edge of the ice stops the flood.
-fn trace_outline(picture: [u8]) -> List<u32> {
+pub fn trace_outline(picture: [u8]) -> List<u32> {
   colors = picture.last_items(3 * pixels * pixels)
   var inside = List.filled(pixels * pixels / 32, u32.max_value()), waiting: List<Int> = [0]
   while waiting.pop() is some(here) {
@@ -34,7 +34,7 @@ fn is_alike(colors: [u8], a: Int, b: Int) -> Bool {
   }
 }
 
-fn percent_apart(a: [u32], b: [u32]) -> F64 {
+pub fn percent_apart(a: [u32], b: [u32]) -> F64 {
   var only_one = 0, either = 0
   for at in 0..a.size {
     only_one += (a[at] ^ b[at]).count_ones()
