@@ -34,6 +34,8 @@
   gusts of 7 more. A stage that comes to less than one cell of radius may be skipped.
 - An outline is the one that the portrait shows, whose edge is a cell thick and closes any inlet
   less than three cells wide. It's the same whatever `--pixels` is.
+- Above radius 240, flakes also have to differ enough with inlets of less than five cells closed, and
+  above 720, of less than seven, since a portrait of the default size can't be relied on to show them.
 - Outlines are compared in patches a 24th of the radius wide. Holes, ridges and colors never make
   two flakes differ enough.
 - The grid reaches 100 cells past five times the radius. A flake that the border stops early is still

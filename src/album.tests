@@ -1,7 +1,7 @@
 fn covering(count: Int) -> Outline {
   var drawn = outline.Shape { patches: [0; 288] }
   for at in 0..count { drawn.patches[at] = 64 }
-  Outline { solid: drawn, lace: drawn }
+  Outline { solid: drawn, lace: drawn, blurred: drawn }
 }
 
 test "a flake is accepted at exactly the least difference, and not below it" {

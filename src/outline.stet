@@ -9,19 +9,28 @@ const patches_per_radius = 24
 const patch_count = patches_per_radius * patches_per_radius / 2
 const samples_per_side = 8  // A patch is sampled at this many points along each of its sides.
 
+// Up to this radius, a gap of one cell between two edges shows in a portrait of the default size.
+const sharp_radius = 240
+
 // For each patch of the wedge, how many of its samples are covered.
 pub data Shape { patches: [u8; patch_count] }
 
-// `solid` is all that's inside the outline, and `lace` is the same without its holes.
-pub data Outline { solid: Shape, lace: Shape }
+// `solid` is all that's inside the outline, and `lace` is the same without its holes. `blurred` is
+// the solid shape along with any bay whose inlet is too fine to show in a large flake's portrait.
+pub data Outline { solid: Shape, lace: Shape, blurred: Shape }
 
 pub fn Outline.of(crystal: Crystal) -> Outline {
   last_ring = crystal.radius() + 2  // This is the first ring that the edge doesn't reach.
   covered = with_edge(crystal)
   outside = air_around(covered, last_ring)
+
+  // Thickening the ice shuts the air out of fine inlets. Elsewhere, it then spreads back again.
+  blur = crystal.radius().ceil_div(sharp_radius) / 2
+  plainly_outside = widened(air_around(widened(covered, blur), last_ring + blur), blur)
   Outline {
     solid: Shape.of(last_ring, spot => not outside.has(spot)),
     lace: Shape.of(last_ring, spot => covered.has(spot)),
+    blurred: Shape.of(last_ring, spot => not plainly_outside.has(spot)),
   }
 }
 
@@ -41,14 +50,17 @@ fn Shape.of(last_ring: Int, covers: fn(Spot) -> Bool) -> Shape {
 
 // A portrait draws the edge of the ice over the cells that touch it. That thickens every branch,
 // and closes any inlet that's less than three cells wide.
-fn with_edge(crystal: Crystal) -> Set<Spot> {
-  var covered = Set<Spot>()
-  for spot, _ in crystal.ice {
-    covered.add(spot)
-    for cell in spot.cell().neighbors() { covered.add(cell.fold()) }
+fn with_edge(crystal: Crystal) -> Set<Spot> { widened(Set.of(crystal.ice.keys()), 1) }
+
+// Adds every spot that's within this many steps of one of these.
+fn widened(take spots: Set<Spot>, steps: Int) -> Set<Spot> {
+  for _ in 0..steps {
+    for spot in spots.keys() {
+      for cell in spot.cell().neighbors() { spots.add(cell.fold()) }
+    }
   }
 
-  covered
+  spots
 }
 
 // The spots out to `last_ring` that the open air reaches. A hole in the ice isn't among them.
@@ -68,15 +80,17 @@ fn air_around(covered: Set<Spot>, last_ring: Int) -> Set<Spot> {
 }
 
 // One cell can close off a large bay, and so change the solid shape far more than the eye would
-// notice. So two flakes only differ by as much as their lace does too.
+// notice. So two flakes only differ by as much as all three of their shapes do.
 pub fn difference(a: Outline, b: Outline) -> Int {
   claim result == percent_apart(a, b)
 
-  min(shape_difference(a.solid, b.solid), shape_difference(a.lace, b.lace))
+  sharp = min(shape_difference(a.solid, b.solid), shape_difference(a.lace, b.lace))
+  min(sharp, shape_difference(a.blurred, b.blurred))
 }
 
 pub spec fn percent_apart(a: Outline, b: Outline) -> Int {
-  min(shapes_apart(a.solid, b.solid), shapes_apart(a.lace, b.lace))
+  sharp = min(shapes_apart(a.solid, b.solid), shapes_apart(a.lace, b.lace))
+  min(sharp, shapes_apart(a.blurred, b.blurred))
 }
 
 // Lay one shape on the other. Of the area that either covers, this is the percentage that only
@@ -118,6 +132,7 @@ pub proof fn difference_is_fair(a: Outline, b: Outline) {
 
   areas_are_fair(a.solid, b.solid, patch_count)
   areas_are_fair(a.lace, b.lace, patch_count)
+  areas_are_fair(a.blurred, b.blurred, patch_count)
 }
 
 proof fn areas_are_fair(a: Shape, b: Shape, count: Int) {
