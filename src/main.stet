@@ -101,6 +101,13 @@ fn report_miss(card: Card) {
 
 spec fn cards_settled() -> Int { save_portrait.calls.size + report_miss.calls.size }
 
+spec fn is_like_a_saved_flake(order: Order, card: Card, attempt: Int) -> Bool {
+  any save_portrait(_, _, saved) returned _ {
+    order.flake_of(card, attempt) is some(flake)
+      and percent_apart(saved.outline, flake.outline) < order.min_difference
+  }
+}
+
 // Returns the number of cards that got no flake.
 fn make_cards(options: Options, take order: Order, list: [Card]) -> Int {
   // Every card is either saved or reported, and the count of the reported is right.
@@ -128,6 +135,15 @@ fn make_cards(options: Options, take order: Order, list: [Card]) -> Int {
     }
   }
 
+  // A try is only passed over for being too like a portrait that has really been saved.
+  claim before report_miss(card) {
+    every attempt in 1..=(old order.tries) { is_like_a_saved_flake(old order, card, attempt) }
+  }
+
+  claim before save_portrait(_, card, flake) {
+    every attempt in 1..flake.attempt { is_like_a_saved_flake(old order, card, attempt) }
+  }
+
   var snowfall = Snowfall.new(order, list), missed = 0
   for at, card in list {
     invariant save_portrait.calls.size + missed == at and report_miss.calls.size == missed
@@ -136,7 +152,19 @@ fn make_cards(options: Options, take order: Order, list: [Card]) -> Int {
       snowfall.album.outlines.has(saved.outline)
     }
 
+    invariant every kept in snowfall.album.outlines {
+      any save_portrait(_, _, saved) returned _ { saved.outline == kept }
+    }
+
+    spec so_far = snowfall.album
     if snowfall.next_flake() is some(flake) {
+      prove every attempt in 1..flake.attempt {
+        is_like_a_saved_flake(old order, card, attempt)
+      } by {
+        prove (old order).flake_of(card, attempt) is some(refused)
+          and not album.has_room_for(so_far, refused.outline)
+      }
+
       save_portrait(options, card, flake)
     } else {
       report_miss(card)
@@ -152,8 +180,9 @@ fn run(options: Options) {
 
   // The cards are made once, for the whole list, as the options ask.
   claim make_cards.calls.size <= 1
-  claim before make_cards(_, order, list) {
-    order.fall == fall.parse(options.fall)
+  claim before make_cards(given, order, list) {
+    identical(given, options)
+      and order.fall == fall.parse(options.fall)
       and order.seed == options.seed
       and order.radius == options.radius
       and order.min_difference == options.min_difference
