@@ -6,6 +6,9 @@
 - **Is a bay behind a hairline inlet inside the outline?** One cell can decide it, so two flakes have
   to differ enough whether their holes are filled or left open. That refuses more flakes, and long
   lists take longer.
+- **Should a small picture's outline be judged as it's seen?** We judge flakes as the default 1,200
+  pixels show them, so that a preview and a print have the same flakes. At 300 pixels, blurred inlets
+  left two of 30 cards only 9% apart. The alternative is to let `--pixels` change who gets which flake.
 - **When does the border "distort" a crystal?** We take the strictest reading: as soon as it could
   make any difference at all.
 - **Is PPM alone enough?** SPEC.md allows SVG or PPM. Refraction is worked out for each pixel, so we
@@ -43,4 +46,5 @@
 - A flake that gains no ring in 100,000 steps is stopped, and treated in the same way.
 - Every portrait shows its flake upright and filling the frame, under one of six color filters.
 - A second run into a folder that's in use is refused.
-- If a run stops early, the portraits that it has saved stay.
+- If a run stops early, the portraits that it has saved stay. One that's killed during a save can also
+  leave a hidden `.saving~` file, and the folder doesn't count as empty until that's removed.

@@ -35,7 +35,7 @@ times as much to the radius as `damp` does. Each card gets its own variation of 
 
 With the defaults, 60 cards take half a minute on four cores, and 200 about three minutes, since
 later cards need more tries. Dry air and large crystals are slower: one arid flake takes 2 seconds,
-or 15 at radius 500.
+or 15 at radius 500, and over four minutes at 1,000.
 
 The exit code is 0 if everyone got a flake. It's 1 if some didn't, and they're named on standard
 error. It's 2 for a bad option, list or folder, and 3 if a picture or a line couldn't be written.
@@ -55,7 +55,8 @@ error. It's 2 for a bad option, list or folder, and 3 if a picture or a line cou
   end, none is left out. A miss is reported with its card's number and name. A card's file is given
   the portrait of the crystal that was accepted for it. Reading the list, spelling a file's name and
   drawing the portrait are only tested.
-- Once the options have been read, the exit code is 0 only if everyone got a portrait.
+- Once the options have been read, the exit code is 0 only if every card got a portrait. That each
+  name on the list becomes a card is only tested.
 - Files are only written by a call that refuses to replace one.
 
 **Only tested**
@@ -66,8 +67,10 @@ error. It's 2 for a bad option, list or folder, and 3 if a picture or a line cou
 - The traced outlines agree with a plain count of cells on grown flakes, and one cell that closes off
   a bay doesn't make a flake different.
 - The saved pictures differ enough, when a separate tracer floods their backgrounds. That's tried on 8
-  cards, and on 60 by the slow check below, at the default size. A picture with fewer pixels to a cell
-  can blur an inlet that the program counts as open.
+  cards, on 60 by the slow check below, on a pair at radius 700, and on drawn bays out to radius
+  1,000, all at the default `--pixels`. A smaller picture can blur an inlet that the program counts as
+  open: at 300 pixels, two outlines came out only 9% apart.
+- Each name on the list gets one card, whatever its line ends with, and a blank line gets none.
 - A branched flake's portrait shows all of its ice and no more than an edge around it, in one piece,
   with six arms that match to within a pixel.
 - The same input gives the same pictures, on one core or several, and from one build to the next:

@@ -158,6 +158,7 @@ fn make_cards(options: Options, take order: Order, list: [Card]) -> Int {
 
     spec so_far = snowfall.album
     if snowfall.next_flake() is some(flake) {
+      // Each earlier try was refused by the album, which holds only outlines that were saved.
       prove every attempt in 1..flake.attempt {
         is_like_a_saved_flake(old order, card, attempt)
       } by {
