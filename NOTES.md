@@ -1,36 +1,32 @@
 # Notes
 
 ## Open questions
-- **How different is "enough"?** SPEC.md gives no number, so the card maker can set one. The default
-  of 15% was chosen by eye, and lets the default fall serve a list of 200, given 100 tries for each.
-- **Is a bay behind a hairline inlet inside the outline?** One cell can decide it, so two flakes have
-  to differ enough whether their holes are filled or left open. That refuses more flakes, and long
-  lists take longer.
-- **Should a small picture's outline be judged as it's seen?** We judge flakes as the default 1,200
-  pixels show them, so that a preview and a print have the same flakes. At 300 pixels, blurred inlets
-  left two of 30 cards only 9% apart. The alternative is to let `--pixels` change who gets which flake.
-- **When does the border "distort" a crystal?** We take the strictest reading: as soon as it could
-  make any difference at all.
-- **Is PPM alone enough?** SPEC.md allows SVG or PPM. Refraction is worked out for each pixel, so we
-  write PPM. It asks for nothing to hear, so there's no sound.
+- **Should a redo that finds no flake redraw the card's removed portrait?** That shortfall is to be
+  "reported only on standard error", and a redraw prints a line. So we leave it to the next `--continue`.
 
 ## Rules that must always hold
 1. My snowflake is one piece. No speck of ice floats beside it.
 2. Its six arms are exactly alike.
 3. The edge of the grid leaves no mark on it: a larger grid would have grown the very same ice.
-4. No two people on my list get flakes whose outlines are too alike.
+4. A new flake differs enough from every flake its folder has ever given, however many runs that took,
+   and wherever they were stopped.
 5. Everyone on my list gets a portrait, or I'm told who didn't.
 6. The same list, fall and seed give me the same cards again, in a later build too.
-7. No file of mine is ever overwritten.
+7. No portrait, or file of mine, is ever overwritten or removed.
+8. Once someone has a flake, their number never changes, and their crystal and colors change only if
+   I redo that card.
+9. If a run without `--redo` is killed, repeating it with `--continue` ends with the portraits that it
+   would have made. A killed redo has either happened or not.
+10. A run that's refused changes nothing.
 
 ## Other rules
 - The list is UTF-8, and any of Unicode's line breaks ends a name, including a lone carriage return.
 - A line of only spaces and invisible characters is skipped, and a list with no names is refused.
 - Control characters in a reported name are written as escapes, such as `\x1b`.
 - A name that's listed twice gets two different flakes.
-- A flake comes from the seed and the name. Adding names at the end changes no earlier card. Any
-  other edit changes someone else's flake only if it changes which of their tries is accepted first,
-  or how many people of the same name come before them.
+- A flake comes from the seed and the name. Between two first runs, adding names at the end changes
+  no earlier card. Any other edit changes someone else's flake only if it changes which of their tries
+  is accepted first, or how many people of the same name come before them.
 - A file's name has the card's number, and the letters and digits from the name's first 100 bytes, in
   lower case. A card that gets no flake leaves a gap in the numbers.
 - For each try, a stage may be up to 2.5 times longer or shorter, and 20 points damper or drier, with
@@ -39,12 +35,20 @@
   less than three cells wide. It's the same whatever `--pixels` is.
 - Above radius 240, flakes also have to differ enough with inlets of less than five cells closed, and
   above 720, of less than seven, since a portrait of the default size can't be relied on to show them.
+- Two flakes have to differ enough both with their holes filled and with them left open.
 - Outlines are compared in patches a 24th of the radius wide. Holes, ridges and colors never make
   two flakes differ enough.
 - The grid reaches 100 cells past five times the radius. A flake that the border stops early is still
   judged and saved, and its line of output says so, as it does for a flake that was regrown.
 - A flake that gains no ring in 100,000 steps is stopped, and treated in the same way.
 - Every portrait shows its flake upright and filling the frame, under one of six color filters.
-- A second run into a folder that's in use is refused.
-- If a run stops early, the portraits that it has saved stay. One that's killed during a save can also
-  leave a hidden `.saving~` file, and the folder doesn't count as empty until that's removed.
+- Everyone on the list has their number, and a first run's options are recorded, before any flake is
+  grown. Both stand even if the run then stops early.
+- A flake is given at the moment that its portrait appears. If a run stops before that, the flake
+  counts for nothing, and a redo hasn't happened.
+- A file that has a new portrait's name only stops a run that has a flake to save there. So one that
+  blocks a redo doesn't stop a plain `--continue`.
+- A link in a given portrait's place counts as that portrait, and isn't followed. A folder in its
+  place stops the run with exit 3.
+- The program's leftovers are hidden files named `.….saving~` or `.snowflake-draft-N~`. A folder that
+  has nothing else counts as empty.
