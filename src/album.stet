@@ -3,13 +3,22 @@ import ./outline { Outline, difference, percent_apart }
 
 pub type MinDifference = Int where 1 <= it <= 100
 
-pub type Album { pub readonly min_difference: MinDifference, pub readonly outlines: List<Outline> }
-  // Any two accepted flakes differ enough.
+// The first `inherited` outlines are from earlier runs, which may have asked for less difference.
+pub type Album {
+  pub readonly min_difference: MinDifference,
+  pub readonly inherited: Size,
+  pub readonly outlines: List<Outline>,
+}
+  // Each flake that this run has accepted differs enough from every other, old or new.
   claim every i, a in @outlines {
-    every j, b in @outlines { i == j or percent_apart(a, b) >= @min_difference }
+    every j, b in @outlines {
+      i == j or max(i, j) < @inherited or percent_apart(a, b) >= @min_difference
+    }
   }
 
-pub fn Album.new(min_difference: MinDifference) -> Album { Album { min_difference, outlines: [] } }
+pub fn Album.new(min_difference: MinDifference, take earlier: List<Outline> = []) -> Album {
+  Album { min_difference, inherited: earlier.size, outlines: earlier }
+}
 
 pub spec fn has_room_for(album: Album, candidate: Outline) -> Bool {
   every kept in album.outlines { percent_apart(kept, candidate) >= album.min_difference }
@@ -34,7 +43,7 @@ pub fn Album.accept(edit self, take candidate: Outline) -> Bool {
 
 // Whatever the setting, nobody gets the same outline as somebody else.
 pub proof fn has_no_twins(album: Album, i: Size, j: Size) {
-  require i < j < album.outlines.size
+  require i < j < album.outlines.size, j >= album.inherited
 
   claim album.outlines[i] != album.outlines[j]
 

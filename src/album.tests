@@ -18,3 +18,10 @@ test "a flake is compared with all that were accepted, and none that were refuse
   expect not album.accept(covering(95))
   expect album.accept(covering(88))
 }
+
+test "the flakes of earlier runs all count, even if they're too like each other for this one" {
+  var album = Album.new(10, [covering(100), covering(95)])
+  expect not album.accept(covering(108))
+  expect not album.accept(covering(88))
+  expect album.accept(covering(85))
+}
