@@ -1,0 +1,56 @@
+// What a folder remembers from one run to the next.
+import bytes { Bytes }
+import crc
+import ./cards { Card }
+import ./outline { Outline }
+import ./snowfall { Order }
+
+// The upper limit keeps a slip of the finger from taking all of the machine's memory.
+pub type Pixels = Int where 1 <= it <= 10_000
+
+pub data Settings { order: Order, pixels: Pixels }
+
+// A flake that a card was given. The order and the try are enough to grow it again, and the outline
+// lets later runs judge by it without doing so.
+pub data Gift { card: Card, file_name: Text, order: Order, attempt: Int, outline: Outline }
+  where 1 <= attempt <= order.tries
+
+pub type Record {
+  pub readonly first_run: Settings,
+  pub readonly people: Set<(Text, Int)>,  // each card's name and namesakes, in order of number
+  pub readonly gifts: List<Gift>,         // oldest first
+}
+
+Record is Bytes { is_saved = true }
+
+pub fn Record.new(take first_run: Settings) -> Record {
+  Record { first_run, people: Set(), gifts: [] }
+}
+
+// Returns the list's cards with this folder's numbers. Newcomers get the next ones.
+pub fn Record.enroll(edit self, list: [Card]) -> List<Card> {
+  var numbered = List<Card>()
+  for card in list {
+    person = (copy card.name, card.namesakes)
+    place = @people.position(person) else @people.size
+    @people.add(person)
+    numbered.push(Card { ..card, number: place + 1 })
+  }
+
+  numbered
+}
+
+pub fn Record.add(edit self, take gift: Gift) { @gifts.push(gift) }
+
+// It starts with a checksum, since a damaged outline would otherwise still read as one.
+pub fn Record.encode(self) -> List<u8> {
+  body = bytes.encode(self)
+  concat([crc.crc32(0, body).be_bytes(), body])
+}
+
+// Returns none if the record is damaged.
+pub fn decode(saved: [u8]) -> Record? {
+  checksum = try saved.be32(0)
+  if checksum != crc.crc32(0, saved[4..]) { return none }
+  bytes.try_decode<Record>(saved[4..])
+}
