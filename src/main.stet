@@ -5,14 +5,15 @@ import system
 import ./album { MinDifference }
 import ./cards { Card }
 import ./fall
+import ./folder
 import ./growth { Ending }
 import ./outline { Outline, percent_apart }
 import ./portrait
+import ./record { Gift, Pixels, Record, Settings }
 import ./snowfall { Flake, Order, Snowfall, Tries }
 
-// The upper limits keep a slip of the finger from taking all of the machine's memory.
+// The upper limit keeps a slip of the finger from taking all of the machine's memory.
 type Radius = Int where 1 <= it <= 1000
-type Pixels = Int where 1 <= it <= 10_000
 
 // Grows a different snowflake for each name on a list, and saves its portrait as a PPM picture.
 data Options {
@@ -54,28 +55,31 @@ fn read_cards(list: Path?) -> List<Card> {
 }
 
 // A portrait left by another run could be too like a new one, or hide a shortfall. So the folder
-// has to be empty, and stays locked while the result is held.
-fn reserve_folder(folder: Path) -> io.Lock {
-  io.make_folders(folder)
-  lock = io.lock("{folder}/", wait: 0s)
-  if not io.list_names(folder).is_empty() { fail io.error(folder, :not_empty) }
-  lock
+// has to be empty.
+fn open_record(out: Path, settings: Settings) -> Record {
+  if not folder.is_empty(out) { fail io.error(out, :not_empty) }
+  Record.new(settings)
 }
 
-fn portrait_path(options: Options, card: Card) -> Path { "{options.out.path()}/{card.file_name()}" }
-
-fn save_portrait(options: Options, card: Card, flake: Flake) {
+fn save_portrait(out: Path, settings: Settings, edit record: Record, card: Card, flake: Flake) {
   // It saves one file, under this card's name, with the picture of this flake's crystal.
   claim if succeeds { io.save_new returned _ and io.save_new.calls.size == 1 }
   claim before io.save_new(path, bytes, _) {
-    path == portrait_path(options, card)
-      and bytes == portrait.ppm(flake.crystal, flake.lamp, options.pixels)
+    path == folder.path_of(out, card.file_name())
+      and bytes == portrait.ppm(flake.crystal, flake.lamp, settings.pixels)
   }
 
-  picture = portrait.ppm(flake.crystal, flake.lamp, options.pixels)
-  io.save_new(portrait_path(options, card), picture)
+  gift = Gift {
+    card,
+    file_name: card.file_name(),
+    order: settings.order,
+    attempt: flake.attempt,
+    outline: flake.outline,
+  }
+
+  folder.give(out, edit record, gift, portrait.ppm(flake.crystal, flake.lamp, settings.pixels))
   io.write_stdout(
-    "{card.file_name()}{remarks(flake.attempt, flake.crystal.radius(), flake.ending)}\n"
+    "{gift.file_name}{remarks(flake.attempt, flake.crystal.radius(), flake.ending)}\n"
   )
 }
 
@@ -102,14 +106,14 @@ fn report_miss(card: Card) {
 spec fn cards_settled() -> Int { save_portrait.calls.size + report_miss.calls.size }
 
 spec fn is_like_a_saved_flake(order: Order, card: Card, attempt: Int) -> Bool {
-  any save_portrait(_, _, saved) returned _ {
+  any save_portrait(_, _, _, _, saved) returned _ {
     order.flake_of(card, attempt) is some(flake)
       and percent_apart(saved.outline, flake.outline) < order.min_difference
   }
 }
 
 // Returns the number of cards that got no flake.
-fn make_cards(options: Options, take order: Order, list: [Card]) -> Int {
+fn make_cards(out: Path, settings: Settings, edit record: Record, list: [Card]) -> Int {
   // Every card is either saved or reported, and the count of the reported is right.
   claim if succeeds {
     save_portrait never failed and save_portrait.calls.size + result == list.size
@@ -118,9 +122,9 @@ fn make_cards(options: Options, take order: Order, list: [Card]) -> Int {
   claim if succeeds { report_miss.calls.size == result }
 
   // They go in the list's order, so none is settled twice, and each gets a flake of its own.
-  claim before save_portrait(_, card, flake) {
+  claim before save_portrait(_, _, _, card, flake) {
     list.get(cards_settled()) == card
-      and identical(some(flake), (old order).flake_of(card, flake.attempt))
+      and identical(some(flake), settings.order.flake_of(card, flake.attempt))
   }
 
   claim before report_miss(card) {
@@ -128,45 +132,48 @@ fn make_cards(options: Options, take order: Order, list: [Card]) -> Int {
   }
 
   // No crystal is photographed whose outline is too like one that has been saved.
-  claim before save_portrait(_, _, flake) {
-    every save_portrait(_, _, earlier) returned _ {
+  claim before save_portrait(_, _, _, _, flake) {
+    every save_portrait(_, _, _, _, earlier) returned _ {
       percent_apart(Outline.of(earlier.crystal), Outline.of(flake.crystal))
-        >= old order.min_difference
+        >= settings.order.min_difference
     }
   }
 
   // A try is only passed over for being too like a portrait that has really been saved.
   claim before report_miss(card) {
-    every attempt in 1..=(old order.tries) { is_like_a_saved_flake(old order, card, attempt) }
+    every attempt in 1..=settings.order.tries {
+      is_like_a_saved_flake(settings.order, card, attempt)
+    }
   }
 
-  claim before save_portrait(_, card, flake) {
-    every attempt in 1..flake.attempt { is_like_a_saved_flake(old order, card, attempt) }
+  claim before save_portrait(_, _, _, card, flake) {
+    every attempt in 1..flake.attempt { is_like_a_saved_flake(settings.order, card, attempt) }
   }
 
-  var snowfall = Snowfall.new(order, list), missed = 0
+  folder.save_record(out, record)
+  var snowfall = Snowfall.new(settings.order, list), missed = 0
   for at, card in list {
     invariant save_portrait.calls.size + missed == at and report_miss.calls.size == missed
-    invariant snowfall.settled == at and snowfall.cards == list and snowfall.order == old order
-    invariant every save_portrait(_, _, saved) returned _ {
+    invariant snowfall.settled == at and snowfall.cards == list and snowfall.order == settings.order
+    invariant every save_portrait(_, _, _, _, saved) returned _ {
       snowfall.album.outlines.has(saved.outline)
     }
 
     invariant every kept in snowfall.album.outlines {
-      any save_portrait(_, _, saved) returned _ { saved.outline == kept }
+      any save_portrait(_, _, _, _, saved) returned _ { saved.outline == kept }
     }
 
     spec so_far = snowfall.album
     if snowfall.next_flake() is some(flake) {
       // Each earlier try was refused by the album, which holds only outlines that were saved.
       prove every attempt in 1..flake.attempt {
-        is_like_a_saved_flake(old order, card, attempt)
+        is_like_a_saved_flake(settings.order, card, attempt)
       } by {
-        prove (old order).flake_of(card, attempt) is some(refused)
+        prove settings.order.flake_of(card, attempt) is some(refused)
           and not album.has_room_for(so_far, refused.outline)
       }
 
-      save_portrait(options, card, flake)
+      save_portrait(out, settings, edit record, card, flake)
     } else {
       report_miss(card)
       missed += 1
@@ -181,13 +188,14 @@ fn run(options: Options) {
 
   // The cards are made once, for the whole list, as the options ask.
   claim make_cards.calls.size <= 1
-  claim before make_cards(given, order, list) {
-    identical(given, options)
-      and order.fall == fall.parse(options.fall)
-      and order.seed == options.seed
-      and order.radius == options.radius
-      and order.min_difference == options.min_difference
-      and order.tries == options.tries
+  claim before make_cards(path, asked, _, list) {
+    path == options.out.path()
+      and asked.pixels == options.pixels
+      and asked.order.fall == fall.parse(options.fall)
+      and asked.order.seed == options.seed
+      and asked.order.radius == options.radius
+      and asked.order.min_difference == options.min_difference
+      and asked.order.tries == options.tries
       and last read_cards returned found
       and found == list
   }
@@ -201,8 +209,11 @@ fn run(options: Options) {
   }
 
   list = read_cards(options.list?.path())
-  _lock = reserve_folder(options.out.path()) catch e { fail bad_input("{e}") }
-  missed = make_cards(options, order, list) catch e {
+  out = options.out.path()
+  settings = Settings { order, pixels: options.pixels }
+  _lock = folder.reserve(out) catch e { fail bad_input("{e}") }
+  var record = open_record(out, settings) catch e { fail bad_input("{e}") }
+  missed = make_cards(out, settings, edit record, list) catch e {
     fail Failure { exit: :unfinished, message: "stopped before the work was done: {e}" }
   }
 
@@ -216,7 +227,7 @@ fn run(options: Options) {
 }
 
 fn main() -> u8 {
-  // No file is ever replaced, renamed or removed.
+  // No file but the record is ever replaced, and none is renamed or removed.
   claim never uses files except [
     io.reader_or_stdin,
     io.Reader.read_all,
@@ -224,6 +235,7 @@ fn main() -> u8 {
     io.lock,
     io.list_names,
     io.save_new,
+    folder.save_record,
   ]
 
   // No picture is saved by a way that the claims above don't cover.

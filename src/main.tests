@@ -1,7 +1,7 @@
 // These tests run the real main on a simulated machine.
 import tasks
 import server/scenarios {
-  CommandResult, main_host, read_file, read_file_bytes, run_command, write_file,
+  CommandResult, main_host, read_file, read_file_bytes, remove_file, run_command, write_file,
 }
 
 fn with_tool(scene: fn()) {
@@ -99,6 +99,17 @@ test "a folder that has files in it is left alone" with scenarios {
   })
 }
 
+test "a leftover doesn't make a folder full, but a record does" with scenarios {
+  with_tool(() => {
+    write_file("cards/.001-ann.ppm.415d31314e110773.saving~", "P6")
+    write_file("cards/.saving~", "")
+    expect run_command("-o cards {small}", input: "Ann")
+      == CommandResult { stdout: "001-ann.ppm\n" }
+    remove_file("cards/001-ann.ppm")
+    expect run_command("list -o cards {small}") == refusal("\"cards\": the folder isn't empty")
+  })
+}
+
 test "of two runs into one folder, only one saves anything" with scenarios {
   with_tool(() => {
     results = tasks.map(["Ann", "Bo"], name => run_command("-o cards {small}", input: name))
@@ -122,8 +133,9 @@ test "bad input is refused" with scenarios {
 
 test "a full disk stops the run" with scenarios {
   with_tool(() => {
-    main_host().edit_disk((edit disk) => { disk.free_bytes = 300 })
-    result = run_command("list -o cards {small}")
+    // There's room for the record and one portrait of 30,000 bytes.
+    main_host().edit_disk((edit disk) => { disk.free_bytes = 45_000 })
+    result = run_command("list -o cards {small} --pixels 100")
     expect result.exit_code == 3 and result.stdout == "001-ann.ppm\n"
     expect result.stderr.starts_with("snowflake: stopped before the work was done")
     expect read_file_bytes("cards/002-bo-li.ppm") is none

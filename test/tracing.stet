@@ -60,7 +60,7 @@ pub fn check_cards(names: [Text], radius: Size = 240) {
 }
 
 fn compare_portraits(folder: Path, count: Int) {
-  files = io.list_names(folder)
+  files = io.list_names(folder).filter(name => name.ends_with(".ppm"))
   if files.size != count {
     fail error.other("{files.size} cards were saved, and not {count}")
   }
