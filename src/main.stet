@@ -4,7 +4,7 @@ import io
 import system
 import ./album { MinDifference }
 import ./cards { Card }
-import ./fall
+import ./fall { Fall }
 import ./folder
 import ./growth { Ending }
 import ./outline { Outline, percent_apart }
@@ -18,23 +18,51 @@ type Radius = Int where 1 <= it <= 1000
 // Grows a different snowflake for each name on a list, and saves its portrait as a PPM picture.
 data Options {
   list: cli.File?,  // one name on each line; without it, standard input is read
-  out: cli.File,    // a new or empty folder for the portraits
+  out: cli.File,  // the folder for the portraits, which has to be new or empty unless you continue
+  // keep the folder's cards and add what's missing; its first run's options are the defaults
+  continues: Bool,
   // stages of AIR or AIR:LENGTH, where AIR is arid, dry, mild, damp, wet or a humidity from 0 to
-  // 100
-  fall: Text = "dry,damp:2,dry,wet:2,35",
-  seed: Int = 1,                       // another seed gives other flakes
-  min_difference: MinDifference = 15,  // how much any two outlines have to differ
-  tries: Tries = 100,                  // how many flakes to grow for a card before giving up
-  radius: Radius = 240,                // a larger crystal has finer detail, and takes longer
-  pixels: Pixels = 1200,               // the width and height of a portrait
+  // 100 (dry,damp:2,dry,wet:2,35 by default)
+  fall: Text?,
+  seed: Int?,                      // another seed gives other flakes (1 by default)
+  min_difference: MinDifference?,  // how much a new outline has to differ (15 by default)
+  tries: Tries?,                   // the most flakes to grow for a card (100 by default)
+  radius: Radius?,                 // a larger crystal is finer, and takes longer (240 by default)
+  pixels: Pixels?,                 // the width and height of a portrait (1200 by default)
 }
 
 Options is cli.Cli {
   list as "LIST",
   out as "-o --out FOLDER",
+  continues as "--continue",
   fall as "--fall STAGES",
   min_difference as "--min-difference PERCENT",
   radius as "--radius CELLS"
+}
+
+const default_settings = Settings {
+  order: Order {
+    fall: fall.parse("dry,damp:2,dry,wet:2,35"),
+    seed: 1,
+    radius: 240,
+    min_difference: 15,
+    tries: 100,
+  },
+  pixels: 1200,
+}
+
+// `stages` is what --fall says.
+fn Options.settings(self, stages: Fall?, defaults: Settings) -> Settings {
+  Settings {
+    order: Order {
+      fall: stages else defaults.order.fall,
+      seed: @seed else defaults.order.seed,
+      radius: @radius else defaults.order.radius,
+      min_difference: @min_difference else defaults.order.min_difference,
+      tries: @tries else defaults.order.tries,
+    },
+    pixels: @pixels else defaults.pixels,
+  }
 }
 
 table Exit   | code: u8 {
@@ -54,11 +82,25 @@ fn read_cards(list: Path?) -> List<Card> {
   found
 }
 
-// A portrait left by another run could be too like a new one, or hide a shortfall. So the folder
-// has to be empty.
-fn open_record(out: Path, settings: Settings) -> Record {
+fn read_fall(stages: Text?) -> Fall? {
+  fall.parse(try stages) catch e { fail bad_input("{e}") }
+}
+
+// Returns none for a first run.
+fn read_record(options: Options) -> Record? {
+  out = options.out.path()
+  if options.continues { return folder.load_record(out) }
   if not folder.is_empty(out) { fail io.error(out, :not_empty) }
-  Record.new(settings)
+  none
+}
+
+fn keep_portrait(out: Path, gift: Gift, pixels: Pixels) {
+  if folder.has_portrait(out, gift) { return io.write_stdout("{gift.file_name}, kept\n") }
+
+  flake =
+    gift.order.flake_of(gift.card, gift.attempt) else panic("a gift is one of its order's tries")
+  folder.restore(out, gift, portrait.ppm(flake.crystal, flake.lamp, pixels))
+  io.write_stdout("{gift.file_name}, redrawn\n")
 }
 
 fn save_portrait(out: Path, settings: Settings, edit record: Record, card: Card, flake: Flake) {
@@ -150,8 +192,10 @@ fn make_cards(out: Path, settings: Settings, edit record: Record, list: [Card]) 
     every attempt in 1..flake.attempt { is_like_a_saved_flake(settings.order, card, attempt) }
   }
 
-  folder.save_record(out, record)
-  var snowfall = Snowfall.new(settings.order, list), missed = 0
+  folder.begin_run(out, record)
+  waiting = list.filter(card => record.latest_gift(card) is none)
+  var snowfall = Snowfall.new(settings.order, waiting, record.gifts.map(gift => gift.outline))
+  var missed = 0
   for at, card in list {
     invariant save_portrait.calls.size + missed == at and report_miss.calls.size == missed
     invariant snowfall.settled == at and snowfall.cards == list and snowfall.order == settings.order
@@ -164,7 +208,9 @@ fn make_cards(out: Path, settings: Settings, edit record: Record, list: [Card]) 
     }
 
     spec so_far = snowfall.album
-    if snowfall.next_flake() is some(flake) {
+    if record.latest_gift(card) is some(gift) {
+      keep_portrait(out, gift, settings.pixels)
+    } else if snowfall.next_flake(card) is some(flake) {
       // Each earlier try was refused by the album, which holds only outlines that were saved.
       prove every attempt in 1..flake.attempt {
         is_like_a_saved_flake(settings.order, card, attempt)
@@ -190,29 +236,25 @@ fn run(options: Options) {
   claim make_cards.calls.size <= 1
   claim before make_cards(path, asked, _, list) {
     path == options.out.path()
-      and asked.pixels == options.pixels
-      and asked.order.fall == fall.parse(options.fall)
-      and asked.order.seed == options.seed
-      and asked.order.radius == options.radius
-      and asked.order.min_difference == options.min_difference
-      and asked.order.tries == options.tries
+      and (options.pixels is none or asked.pixels == options.pixels)
+      and (options.fall is none or asked.order.fall == read_fall(options.fall))
+      and (options.seed is none or asked.order.seed == options.seed)
+      and (options.radius is none or asked.order.radius == options.radius)
+      and (options.min_difference is none or asked.order.min_difference == options.min_difference)
+      and (options.tries is none or asked.order.tries == options.tries)
       and last read_cards returned found
       and found == list
   }
 
-  order = Order {
-    fall: fall.parse(options.fall) catch e { fail bad_input("{e}") },
-    seed: options.seed,
-    radius: options.radius,
-    min_difference: options.min_difference,
-    tries: options.tries,
-  }
-
-  list = read_cards(options.list?.path())
+  stages = read_fall(options.fall)
+  listed = read_cards(options.list?.path())
   out = options.out.path()
-  settings = Settings { order, pixels: options.pixels }
   _lock = folder.reserve(out) catch e { fail bad_input("{e}") }
-  var record = open_record(out, settings) catch e { fail bad_input("{e}") }
+  found = read_record(options) catch e { fail bad_input("{e}") }
+  var record = found else Record.new(options.settings(stages, default_settings))
+  settings = options.settings(stages, record.first_run)
+  list = record.enroll(listed)
+
   missed = make_cards(out, settings, edit record, list) catch e {
     fail Failure { exit: :unfinished, message: "stopped before the work was done: {e}" }
   }
@@ -234,12 +276,14 @@ fn main() -> u8 {
     io.make_folders,
     io.lock,
     io.list_names,
+    io.read,
+    io.stat_no_follow,
     io.save_new,
     folder.save_record,
   ]
 
   // No picture is saved by a way that the claims above don't cover.
-  claim never uses io.save_new except [save_portrait]
+  claim never uses io.save_new except [save_portrait, keep_portrait]
   claim never uses save_portrait except [make_cards]
   claim never uses make_cards except [run]
 

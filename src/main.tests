@@ -1,7 +1,8 @@
 // These tests run the real main on a simulated machine.
 import tasks
 import server/scenarios {
-  CommandResult, main_host, read_file, read_file_bytes, remove_file, run_command, write_file,
+  CommandResult, check_concurrent, main_host, read_file, read_file_bytes, remove_file, run_command,
+  write_file,
 }
 
 fn with_tool(scene: fn()) {
@@ -147,4 +148,131 @@ test "a regrown or stunted flake is pointed out" {
   expect remarks(3, 239, :at_border)
     == ", on try 3, stopped at radius 239 to stay clear of the border"
   expect remarks(1, 9, :stalled) == ", stopped growing at radius 9"
+}
+
+const record_file = "cards/.snowflake-record"
+
+fn continue_with(list: Str, options: Str = "") -> CommandResult {
+  run_command("--out cards --continue {options}", input: list)
+}
+
+fn printed(lines: [Str]) -> CommandResult { CommandResult { stdout: "{lines.join("\n")}\n" } }
+
+fn files_in(name: Str) -> Map<Text, List<u8>> {
+  main_host().edit_disk((edit disk) => {
+    var found = Map<Text, List<u8>>()
+    for path, contents in disk.files {
+      if path.strip_prefix("{name}/") is some(inner) { found[inner] = contents }
+    }
+
+    found
+  })
+}
+
+test "a list can gain, lose and reorder names" with scenarios {
+  set_time_limit(120s)
+  with_tool(() => {
+    first = "--out cards --fall dry,wet:3 --seed 27 --radius 120 --pixels 60"
+    expect run_command(first, input: "Ann\nBo Li\nAnn\n")
+      == printed(["001-ann.ppm", "002-bo-li.ppm", "003-ann.ppm"])
+    expect continue_with("Cy\nAnn\nDee\nAnn\n")
+      == printed(["004-cy.ppm, on try 2", "001-ann.ppm, kept", "005-dee.ppm", "003-ann.ppm, kept"])
+  })
+}
+
+test "someone who was missed keeps their number, and can be served later" with scenarios {
+  set_time_limit(120s)
+  with_tool(() => {
+    first = continue_with("Ann\nBo\nCy\n", "--fall arid --radius 100 --pixels 60 --tries 4")
+    expect first.exit_code == 1 and first.stdout == "001-ann.ppm\n" and first.stderr.contains("Cy")
+    expect continue_with("Cy\nAnn\nDee\nBo\n", "--fall dry,wet:3 --radius 150 --tries 20")
+      == printed(["003-cy.ppm", "001-ann.ppm, kept", "004-dee.ppm", "002-bo.ppm, on try 2"])
+  })
+}
+
+test "a flake still counts once its owner has left the list and its portrait is gone"
+    with scenarios {
+  with_tool(() => {
+    picky = "--fall mild,wet:2 --radius 48 --pixels 8 --seed 2 --min-difference 8 --tries 3"
+    expect continue_with("Ann", picky) == printed(["001-ann.ppm"])
+    remove_file("cards/001-ann.ppm")
+    short = continue_with("Bo")
+    expect short.exit_code == 1 and short.stdout == ""
+    expect short.stderr.starts_with("no flake for card 2, Bo\nsnowflake: 1 of 1 cards")
+    expect continue_with("Bo", "--tries 4") == printed(["002-bo.ppm, on try 4"])
+    expect continue_with("Bo\nAnn") == printed(["002-bo.ppm, kept", "001-ann.ppm, redrawn"])
+
+    _ = run_command("-o once {picky} --tries 4", input: "Ann\nBo")
+    for name in ["001-ann.ppm", "002-bo.ppm"] {
+      expect files_in("cards")[name] == files_in("once")[name]
+    }
+  })
+}
+
+test "a retouched portrait is kept, and a removed one is redrawn as it was grown" with scenarios {
+  with_tool(() => {
+    other = "--fall wet --seed 5 --radius 30"
+    _ = continue_with("Ann", small)
+    _ = continue_with("Bo", other)
+    write_file("cards/001-ann.ppm", "retouched")
+    before = files_in("cards")
+    lines = printed(["001-ann.ppm, kept", "002-bo.ppm, redrawn"])
+
+    remove_file("cards/002-bo.ppm")
+    expect continue_with("Ann\nBo", "--fall arid --seed 9 --radius 5 --min-difference 100") == lines
+    expect files_in("cards") == before
+
+    remove_file("cards/002-bo.ppm")
+    expect continue_with("Ann\nBo", "--pixels 20") == lines
+    _ = run_command("-o large {other} --pixels 20", input: "Bo")
+    expect files_in("cards")["002-bo.ppm"] == files_in("large")["001-bo.ppm"]
+  })
+}
+
+test "a folder in a portrait's place isn't taken for it" with scenarios {
+  with_tool(() => {
+    _ = continue_with("Ann", small)
+    remove_file("cards/001-ann.ppm")
+    write_file("cards/001-ann.ppm/notes", "mine")
+    result = continue_with("Ann")
+    expect result.exit_code == 3 and result.stdout == ""
+  })
+}
+
+fn expect_refusal(list: Str, options: Str, message: Str) {
+  before = files_in("cards")
+  expect continue_with(list, options) == refusal(message)
+  expect files_in("cards") == before
+}
+
+test "a folder with files but no record can't be continued" with scenarios {
+  name = each("001-ann.ppm", ".hidden", "notes.saving~")
+  with_tool(() => {
+    write_file("cards/{name}", "P6\n1 1\n255\nabc")
+    expect_refusal("Ann\nBo\n", "", "\"cards\": the folder has files but no record")
+  })
+}
+
+test "a folder with a damaged record can't be continued" with scenarios {
+  with_tool(() => {
+    _ = continue_with("Ann", small)
+    saved = read_file_bytes(record_file) else panic("there's no record")
+    for size in [0, 4, saved.size - 1] {
+      write_file(record_file, saved[..size])
+      expect_refusal("Ann\nBo", "", "\"cards\": the folder's record is damaged")
+    }
+  })
+}
+
+test "two runs that continue one folder take turns, or one is refused" with scenarios {
+  with_tool(() => {
+    _ = continue_with("Ann", "{small} --radius 16")
+    check_concurrent(
+      "-o cards --continue",
+      "-o cards --continue",
+      busy: ["another run is using it"],
+      first_input: "Bo",
+      second_input: "Cy",
+    )
+  })
 }

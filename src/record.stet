@@ -40,6 +40,10 @@ pub fn Record.enroll(edit self, list: [Card]) -> List<Card> {
   numbered
 }
 
+pub fn Record.latest_gift(self, card: Card) -> Gift? {
+  @gifts.last_where(gift => gift.card == card)
+}
+
 pub fn Record.add(edit self, take gift: Gift) { @gifts.push(gift) }
 
 // It starts with a checksum, since a damaged outline would otherwise still read as one.

@@ -105,13 +105,26 @@ pub type Snowfall {
     @cards.get(@settled + ahead) is some(card) and identical(some(flake), @order.flake_of(card, 1))
   }
 
-pub fn Snowfall.new(take order: Order, cards: [Card]) -> Snowfall {
-  Snowfall { album: Album.new(order.min_difference), order, cards, settled: 0, first_tries: [] }
+// `cards` are those that need a flake, and `earlier` has the outlines that earlier runs gave out.
+pub fn Snowfall.new(
+  take order: Order,
+  cards: [Card],
+  take earlier: List<Outline> = [],
+) -> Snowfall {
+  Snowfall {
+    album: Album.new(order.min_difference, earlier),
+    order,
+    cards,
+    settled: 0,
+    first_tries: [],
+  }
 }
 
 // Call this once for each card, in the list's order. Returns none if the card's tries run out.
-pub fn Snowfall.next_flake(edit self) -> Flake? {
-  claim is_due(@order, @cards[old @settled], old @album, result)
+pub fn Snowfall.next_flake(edit self, card: Card) -> Flake? {
+  require @cards.get(@settled) == card
+
+  claim is_due(@order, card, old @album, result)
   claim @settled == old @settled + 1 and @order == old @order and @cards == old @cards
 
   // Each flake that's handed out is in the album for good.
@@ -124,10 +137,10 @@ pub fn Snowfall.next_flake(edit self) -> Flake? {
 
   if @first_tries.is_empty() {
     upcoming = @cards[@settled..].first_items(first_tries_at_once)
-    @first_tries = parallel.map(upcoming, card => @order.grow(card, 1))
+    @first_tries = parallel.map(upcoming, later => @order.grow(later, 1))
   }
 
-  flake = @order.find_flake(@cards[@settled], @first_tries.remove(0), edit @album)
+  flake = @order.find_flake(card, @first_tries.remove(0), edit @album)
   @settled += 1
   flake
 }

@@ -32,7 +32,7 @@ test "growing ahead gives what one flake at a time would" {
       order = small_order(seed, 12, tries)
       var snowfall = Snowfall.new(order, list), delivered = List<(Int, Int, Outline)>()
       for card in list {
-        flake = snowfall.next_flake() else continue
+        flake = snowfall.next_flake(card) else continue
         delivered.push((card.number, flake.attempt, Outline.of(flake.crystal)))
         latest_try = max(latest_try, flake.attempt)
       }
@@ -49,8 +49,8 @@ test "growing ahead gives what one flake at a time would" {
 test "when no two flakes can differ enough, only the first card is served" {
   list = people(4)
   var snowfall = Snowfall.new(small_order(1, 100, 2), list)
-  expect snowfall.next_flake() is not none
-  for _ in 1..4 { expect snowfall.next_flake() is none }
+  expect snowfall.next_flake(list[0]) is not none
+  for card in list[1..] { expect snowfall.next_flake(card) is none }
 }
 
 // The driest air is the slowest, and draws vapor from farthest away.
