@@ -2,8 +2,8 @@
 import fnv
 import unicode
 
-// `number` is the card's place in the list, from 1. `namesakes` counts the earlier cards that have
-// the same name.
+// `number` is the card's place in the list, from 1, until a folder's record gives it its own.
+// `namesakes` counts the earlier cards that have the same name.
 pub data Card { number: Int, name: Text, namesakes: Int }
 
 // Unicode's line breaks. A CR LF has a blank line between its halves, which is skipped.
@@ -34,8 +34,9 @@ const max_label_bytes = 100  // File systems allow 255 bytes in a name.
 // Letters and numbers, and the marks that many scripts write their vowels and accents with.
 fn is_part_of_word(c: Char) -> Bool { unicode.category(c).label[0] is 'L' | 'M' | 'N' }
 
-// The number keeps it apart from every other card's, whatever the names are.
-pub fn Card.file_name(self) -> Text {
+// The number keeps it apart from every other card's, whatever the names are. `edition` counts the
+// card's flakes, since each redo gives it another.
+pub fn Card.file_name(self, edition: Int = 1) -> Text {
   var spaced = ""
   for c in unicode.lower(@name).chars {
     spaced.push_char(if is_part_of_word(c) { c } else { ' ' })
@@ -43,5 +44,5 @@ pub fn Card.file_name(self) -> Text {
 
   var label = @number.zero_pad(3)
   for word in spaced.first_bytes(max_label_bytes).words() { label.add("-{word}") }
-  "{label}.ppm"
+  if edition == 1 { "{label}.ppm" } else { "{label}.{edition}.ppm" }
 }

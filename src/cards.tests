@@ -67,6 +67,11 @@ test "a file is named after its card" {
   expect file_names("雪".repeat(500))[0].size < 255
 }
 
+test "a redone card's file has a name that no other card's can have" {
+  expect from_list("Bo\n???").map(card => card.file_name(2)) == ["001-bo.2.ppm", "002.2.ppm"]
+  expect file_names("Bo.2") == ["001-bo-2.ppm"]
+}
+
 test "every card has a file and a seed of its own" (names: List<Text>, seed: Int) {
   cards = from_list((names + names).join("\n"))
   expect Set.of(cards.map(card => card.file_name())).size == cards.size

@@ -23,8 +23,8 @@ fn refusal(folder: Path, problem: Problem) -> Refusal {
 }
 
 // Keeps other runs out while the result is held.
-pub fn reserve(folder: Path) -> io.Lock {
-  io.make_folders(folder)
+pub fn reserve(folder: Path, may_create: Bool) -> io.Lock {
+  if may_create { io.make_folders(folder) }
   io.lock("{folder}/", wait: 0s) catch io.Error { reason: :busy, .. } {
     fail refusal(folder, :in_use)
   }

@@ -21,6 +21,7 @@ data Options {
   out: cli.File,  // the folder for the portraits, which has to be new or empty unless you continue
   // keep the folder's cards and add what's missing; its first run's options are the defaults
   continues: Bool,
+  redo: Int?,  // with --continue, give the card with this number another flake
   // stages of AIR or AIR:LENGTH, where AIR is arid, dry, mild, damp, wet or a humidity from 0 to
   // 100 (dry,damp:2,dry,wet:2,35 by default)
   fall: Text?,
@@ -29,7 +30,7 @@ data Options {
   tries: Tries?,                   // the most flakes to grow for a card (100 by default)
   radius: Radius?,                 // a larger crystal is finer, and takes longer (240 by default)
   pixels: Pixels?,                 // the width and height of a portrait (1200 by default)
-}
+} where redo is none or continues, "--redo needs --continue"
 
 Options is cli.Cli {
   list as "LIST",
@@ -94,6 +95,19 @@ fn read_record(options: Options) -> Record? {
   none
 }
 
+fn check_redo(record: Record, list: [Card], number: Int) {
+  card = list.first_where(listed => listed.number == number)
+    else fail bad_input("can't redo card {number}: it isn't on this list")
+  if record.latest_gift(card) is none {
+    fail bad_input("can't redo card {number}: it has no flake yet")
+  }
+}
+
+// Returns none if the card needs a new flake.
+fn gift_to_keep(record: Record, card: Card, redo: Int?) -> Gift? {
+  if redo == card.number { none } else { record.latest_gift(card) }
+}
+
 fn keep_portrait(out: Path, gift: Gift, pixels: Pixels) {
   if folder.has_portrait(out, gift) { return io.write_stdout("{gift.file_name}, kept\n") }
 
@@ -107,13 +121,13 @@ fn save_portrait(out: Path, settings: Settings, edit record: Record, card: Card,
   // It saves one file, under this card's name, with the picture of this flake's crystal.
   claim if succeeds { io.save_new returned _ and io.save_new.calls.size == 1 }
   claim before io.save_new(path, bytes, _) {
-    path == folder.path_of(out, card.file_name())
+    path == folder.path_of(out, (old record).next_file_name(card))
       and bytes == portrait.ppm(flake.crystal, flake.lamp, settings.pixels)
   }
 
   gift = Gift {
     card,
-    file_name: card.file_name(),
+    file_name: record.next_file_name(card),
     order: settings.order,
     attempt: flake.attempt,
     outline: flake.outline,
@@ -155,7 +169,7 @@ spec fn is_like_a_saved_flake(order: Order, card: Card, attempt: Int) -> Bool {
 }
 
 // Returns the number of cards that got no flake.
-fn make_cards(out: Path, settings: Settings, edit record: Record, list: [Card]) -> Int {
+fn make_cards(out: Path, settings: Settings, edit record: Record, list: [Card], redo: Int?) -> Int {
   // Every card is either saved or reported, and the count of the reported is right.
   claim if succeeds {
     save_portrait never failed and save_portrait.calls.size + result == list.size
@@ -193,7 +207,7 @@ fn make_cards(out: Path, settings: Settings, edit record: Record, list: [Card]) 
   }
 
   folder.begin_run(out, record)
-  waiting = list.filter(card => record.latest_gift(card) is none)
+  waiting = list.filter(card => gift_to_keep(record, card, redo) is none)
   var snowfall = Snowfall.new(settings.order, waiting, record.gifts.map(gift => gift.outline))
   var missed = 0
   for at, card in list {
@@ -208,7 +222,7 @@ fn make_cards(out: Path, settings: Settings, edit record: Record, list: [Card]) 
     }
 
     spec so_far = snowfall.album
-    if record.latest_gift(card) is some(gift) {
+    if gift_to_keep(record, card, redo) is some(gift) {
       keep_portrait(out, gift, settings.pixels)
     } else if snowfall.next_flake(card) is some(flake) {
       // Each earlier try was refused by the album, which holds only outlines that were saved.
@@ -234,7 +248,7 @@ fn run(options: Options) {
 
   // The cards are made once, for the whole list, as the options ask.
   claim make_cards.calls.size <= 1
-  claim before make_cards(path, asked, _, list) {
+  claim before make_cards(path, asked, _, list, _) {
     path == options.out.path()
       and (options.pixels is none or asked.pixels == options.pixels)
       and (options.fall is none or asked.order.fall == read_fall(options.fall))
@@ -249,13 +263,14 @@ fn run(options: Options) {
   stages = read_fall(options.fall)
   listed = read_cards(options.list?.path())
   out = options.out.path()
-  _lock = folder.reserve(out) catch e { fail bad_input("{e}") }
+  _lock = folder.reserve(out, may_create: options.redo is none) catch e { fail bad_input("{e}") }
   found = read_record(options) catch e { fail bad_input("{e}") }
   var record = found else Record.new(options.settings(stages, default_settings))
   settings = options.settings(stages, record.first_run)
   list = record.enroll(listed)
+  if options.redo is some(number) { check_redo(record, list, number) }
 
-  missed = make_cards(out, settings, edit record, list) catch e {
+  missed = make_cards(out, settings, edit record, list, options.redo) catch e {
     fail Failure { exit: :unfinished, message: "stopped before the work was done: {e}" }
   }
 

@@ -177,6 +177,9 @@ test "a list can gain, lose and reorder names" with scenarios {
       == printed(["001-ann.ppm", "002-bo-li.ppm", "003-ann.ppm"])
     expect continue_with("Cy\nAnn\nDee\nAnn\n")
       == printed(["004-cy.ppm, on try 2", "001-ann.ppm, kept", "005-dee.ppm", "003-ann.ppm, kept"])
+    expect_refusal("Cy\nAnn\nDee\nAnn\n", "--redo 2", "can't redo card 2: it isn't on this list")
+    expect continue_with("Ann\nBo Li\nEve\n", "--redo 2")
+      == printed(["001-ann.ppm, kept", "002-bo-li.2.ppm, on try 2", "006-eve.ppm"])
   })
 }
 
@@ -187,6 +190,12 @@ test "someone who was missed keeps their number, and can be served later" with s
     expect first.exit_code == 1 and first.stdout == "001-ann.ppm\n" and first.stderr.contains("Cy")
     expect continue_with("Cy\nAnn\nDee\nBo\n", "--fall dry,wet:3 --radius 150 --tries 20")
       == printed(["003-cy.ppm", "001-ann.ppm, kept", "004-dee.ppm", "002-bo.ppm, on try 2"])
+
+    // The fall is arid again, so there's no other flake for Ann.
+    before = files_in("cards")
+    redo = continue_with("Ann\nBo\n", "--redo 1")
+    expect redo.exit_code == 1 and redo.stdout == "002-bo.ppm, kept\n"
+    expect redo.stderr.starts_with("no flake for card 1, Ann\n") and files_in("cards") == before
   })
 }
 
@@ -274,5 +283,42 @@ test "two runs that continue one folder take turns, or one is refused" with scen
       first_input: "Bo",
       second_input: "Cy",
     )
+  })
+}
+
+test "a redo adds a file, and only the latest is kept or redrawn" with scenarios {
+  with_tool(() => {
+    _ = continue_with("Ann", small)
+    first = files_in("cards")["001-ann.ppm"]
+    expect continue_with("Ann", "--redo 1") == printed(["001-ann.2.ppm, on try 2"])
+    remove_file("cards/001-ann.2.ppm")
+    expect continue_with("Ann", "--redo 1") == printed(["001-ann.3.ppm, on try 3"])
+    expect continue_with("Ann") == printed(["001-ann.3.ppm, kept"])
+
+    before = files_in("cards")
+    remove_file("cards/001-ann.3.ppm")
+    expect continue_with("Ann") == printed(["001-ann.3.ppm, redrawn"])
+    expect files_in("cards") == before and before["001-ann.ppm"] == first
+    expect not before.has("001-ann.2.ppm")
+  })
+}
+
+test "a redo needs --continue and a card that has a flake" with scenarios {
+  with_tool(() => {
+    alone = run_command("list -o cards --redo 1")
+    expect alone.exit_code == 2 and alone.stderr.contains("--redo needs --continue")
+    expect_refusal("Ann", "--redo 1", "\"cards/\": no such file or folder")
+    expect not main_host().edit_disk((edit disk) => disk.is_folder("cards"))
+
+    expect continue_with("Ann\nBo", "--fall arid --radius 8 --pixels 8 --tries 1").exit_code == 1
+    for number in [2, 3] {
+      expect_refusal(
+        "Ann\nBo\nCy",
+        "--redo {number}",
+        "can't redo card {number}: it has no flake yet",
+      )
+    }
+
+    expect_refusal("Ann", "--redo 0", "can't redo card 0: it isn't on this list")
   })
 }

@@ -44,6 +44,10 @@ pub fn Record.latest_gift(self, card: Card) -> Gift? {
   @gifts.last_where(gift => gift.card == card)
 }
 
+pub fn Record.next_file_name(self, card: Card) -> Text {
+  card.file_name(@gifts.count(gift => gift.card == card) + 1)
+}
+
 pub fn Record.add(edit self, take gift: Gift) { @gifts.push(gift) }
 
 // It starts with a checksum, since a damaged outline would otherwise still read as one.
