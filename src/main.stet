@@ -119,8 +119,9 @@ fn keep_portrait(out: Path, gift: Gift, pixels: Pixels) {
 
 fn save_portrait(out: Path, settings: Settings, edit record: Record, card: Card, flake: Flake) {
   // It saves one file, under this card's name, with the picture of this flake's crystal.
-  claim if succeeds { io.save_new returned _ and io.save_new.calls.size == 1 }
-  claim before io.save_new(path, bytes, _) {
+  claim if succeeds { io.rename_new returned _ and io.rename_new.calls.size == 1 }
+  claim before io.rename_new(draft, path, _) { last io.stage(path, _, draft, _) returned _ }
+  claim before io.stage(path, bytes, _, _) {
     path == folder.path_of(out, (old record).next_file_name(card))
       and bytes == portrait.ppm(flake.crystal, flake.lamp, settings.pixels)
   }
@@ -284,21 +285,22 @@ fn run(options: Options) {
 }
 
 fn main() -> u8 {
-  // No file but the record is ever replaced, and none is renamed or removed.
+  // These are the only calls that change a file.
   claim never uses files except [
-    io.reader_or_stdin,
-    io.Reader.read_all,
+    files.read,
     io.make_folders,
     io.lock,
-    io.list_names,
-    io.read,
-    io.stat_no_follow,
+    io.sync,
+    io.save,
     io.save_new,
-    folder.save_record,
+    io.stage,
+    io.rename_new,
+    io.remove,
   ]
 
   // No picture is saved by a way that the claims above don't cover.
-  claim never uses io.save_new except [save_portrait, keep_portrait]
+  claim never uses io.rename_new except [save_portrait]
+  claim never uses io.save_new except [keep_portrait]
   claim never uses save_portrait except [make_cards]
   claim never uses make_cards except [run]
 

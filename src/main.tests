@@ -104,6 +104,7 @@ test "a leftover doesn't make a folder full, but a record does" with scenarios {
   with_tool(() => {
     write_file("cards/.001-ann.ppm.415d31314e110773.saving~", "P6")
     write_file("cards/.saving~", "")
+    write_file("cards/.snowflake-draft-1~", "P6")
     expect run_command("-o cards {small}", input: "Ann")
       == CommandResult { stdout: "001-ann.ppm\n" }
     remove_file("cards/001-ann.ppm")
@@ -275,7 +276,7 @@ test "a folder with a damaged record can't be continued" with scenarios {
 
 test "two runs that continue one folder take turns, or one is refused" with scenarios {
   with_tool(() => {
-    _ = continue_with("Ann", "{small} --radius 16")
+    _ = continue_with("Ann", tiny)
     check_concurrent(
       "-o cards --continue",
       "-o cards --continue",
@@ -320,5 +321,105 @@ test "a redo needs --continue and a card that has a flake" with scenarios {
     }
 
     expect_refusal("Ann", "--redo 0", "can't redo card 0: it isn't on this list")
+  })
+}
+
+test "a file of mine with a new portrait's name stops each run until it's moved" with scenarios {
+  with_tool(() => {
+    _ = continue_with("Ann", small)
+    write_file("cards/002-bo-li.ppm", "mine")
+    for _ in 0..2 {
+      result = continue_with("Ann\nBo Li\nCy")
+      expect result.exit_code == 3 and result.stdout == "001-ann.ppm, kept\n"
+      expect result.stderr.contains("002-bo-li.ppm") and read_file("cards/002-bo-li.ppm") == "mine"
+    }
+
+    remove_file("cards/002-bo-li.ppm")
+    expect continue_with("Bo Li") == printed(["002-bo-li.ppm"])
+  })
+}
+
+test "a redo that a file of mine blocks hasn't happened" with scenarios {
+  with_tool(() => {
+    _ = continue_with("Ann", small)
+    write_file("cards/001-ann.2.ppm", "mine")
+    for _ in 0..2 { expect continue_with("Ann", "--redo 1").exit_code == 3 }
+    expect continue_with("Ann") == printed(["001-ann.ppm, kept"])
+    expect read_file("cards/001-ann.2.ppm") == "mine"
+    remove_file("cards/001-ann.2.ppm")
+    expect continue_with("Ann", "--redo 1") == printed(["001-ann.2.ppm, on try 2"])
+  })
+}
+
+const tiny = "--fall wet --radius 32 --pixels 4 --min-difference 1 --tries 3"
+
+fn portraits_in(name: Str) -> Map<Text, List<u8>> {
+  files_in(name).filter((file, _) => file.ends_with(".ppm"))
+}
+
+test "wherever a first run is stopped, continuing ends with the same cards" with scenarios {
+  renames_in_one_step = each(true, false)
+  with_tool(() => {
+    main_host().edit_disk((edit disk) => { disk.supports_new_renames = renames_in_one_step })
+    list = "Ann\nBo\nCy"
+    _ = run_command("-o whole {tiny}", input: list)
+    _ = simulate(() => run_command("-o cards {tiny}", input: list))
+    expect continue_with(list, tiny).exit_code == 0
+    expect portraits_in("cards") == portraits_in("whole") and portraits_in("whole").size == 3
+    expect read_file_bytes(record_file) == read_file_bytes("whole/.snowflake-record")
+  })
+}
+
+test "wherever a later run is stopped, repeating it ends with the same cards" with scenarios {
+  with_tool(() => {
+    expect run_command("-o whole {tiny}", input: "Ann\nBo").exit_code == 0
+    _ = continue_with("Ann", tiny)
+    remove_file("cards/001-ann.ppm")
+    _ = simulate(() => continue_with("Bo\nAnn"))
+    expect continue_with("Bo\nAnn").exit_code == 0
+    expect portraits_in("cards") == portraits_in("whole")
+  })
+}
+
+test "wherever a redo is stopped, it has happened only if its portrait is there" with scenarios {
+  with_tool(() => {
+    _ = continue_with("Ann", tiny)
+    before = files_in("cards")
+    redo = simulate(() => continue_with("Ann", "--redo 1"))
+    if files_in("cards").has("001-ann.2.ppm") {
+      expect continue_with("Ann") == printed(["001-ann.2.ppm, kept"])
+    } else {
+      expect redo.exit_code != 0 and continue_with("Ann") == printed(["001-ann.ppm, kept"])
+      expect files_in("cards").filter((name, _) => not name.ends_with(".saving~")) == before
+      expect continue_with("Ann", "--redo 1").stdout.starts_with("001-ann.2.ppm")
+    }
+  })
+}
+
+test "wherever a run is stopped, a retouched portrait is told from a file of mine" with scenarios {
+  with_tool(() => {
+    _ = continue_with("Ann", tiny)
+    _ = simulate(() => continue_with("Bo"))
+    was_given = files_in("cards").has("002-bo.ppm")
+    write_file("cards/002-bo.ppm", "mine")
+    for _ in 0..2 {
+      result = continue_with("Bo")
+      expect if was_given { result == printed(["002-bo.ppm, kept"]) } else { result.exit_code == 3 }
+    }
+
+    expect read_file("cards/002-bo.ppm") == "mine"
+  })
+}
+
+test "wherever the run after a kill is stopped, a draft isn't counted as given" with scenarios {
+  with_tool(() => {
+    // This is what a kill just before the rename leaves, and then a file of mine.
+    _ = continue_with("Ann", tiny)
+    write_file("cards/.snowflake-draft-1~", files_in("cards")["001-ann.ppm"])
+    write_file("cards/001-ann.ppm", "mine")
+    _ = simulate(() => continue_with("Ann"))
+    expect continue_with("Ann").exit_code == 3
+    remove_file("cards/001-ann.ppm")
+    expect continue_with("Ann") == printed(["001-ann.ppm"])
   })
 }

@@ -50,6 +50,9 @@ pub fn Record.next_file_name(self, card: Card) -> Text {
 
 pub fn Record.add(edit self, take gift: Gift) { @gifts.push(gift) }
 
+// This is only for a flake whose run stopped before its portrait appeared.
+pub fn Record.withdraw_last_gift(edit self) { _ = @gifts.pop() }
+
 // It starts with a checksum, since a damaged outline would otherwise still read as one.
 pub fn Record.encode(self) -> List<u8> {
   body = bytes.encode(self)
