@@ -1,4 +1,5 @@
 // These tests run the real main on a simulated machine.
+import random { Rng }
 import tasks
 import server/scenarios {
   CommandResult, check_concurrent, main_host, read_file, read_file_bytes, remove_file, run_command,
@@ -421,5 +422,119 @@ test "wherever the run after a kill is stopped, a draft isn't counted as given" 
     expect continue_with("Ann").exit_code == 3
     remove_file("cards/001-ann.ppm")
     expect continue_with("Ann") == printed(["001-ann.ppm"])
+  })
+}
+
+// The ticket's rules, written plainly. `flakes` has each card's flakes, by its number.
+type Model {
+  people: List<(Text, Int)> = [],
+  flakes: Map<Int, List<Flake>> = Map(),
+  files: Map<Text, List<u8>> = Map(),
+}
+
+fn model_file(number: Int, name: Str, edition: Int) -> Text {
+  "00{number}-{name}{if edition > 1 { ".{edition}" } else { "" }}.ppm"
+}
+
+fn Model.earliest_try(self, order: Order, card: Card) -> Flake? {
+  for attempt in 1..=order.tries {
+    flake = order.flake_of(card, attempt) else panic("the order has this try")
+    if @flakes.all(
+      (_, given) => given.all(
+        other => outline.difference(other.outline, flake.outline) >= order.min_difference
+      )
+    ) {
+      return flake
+    }
+  }
+
+  none
+}
+
+// Returns the exit code and the output.
+fn Model.run(edit self, names: [Text], settings: Settings, redo: Int?) -> (Int, Text) {
+  var people = copy @people, list = List<Card>()
+  for at, name in names {
+    namesakes = names[..at].count(other => other == name)
+    people.push_unique((name, namesakes))
+    place = people.find((name, namesakes)) else panic("they were just added")
+    list.push(Card { number: place + 1, name, namesakes })
+  }
+
+  if redo is some(number)
+      and not (@flakes.has(number) and list.any(card => card.number == number)) {
+    return (2, "")
+  }
+
+  @people = people
+  var code = 0, output = ""
+  for card in list {
+    had = copy @flakes.get(card.number) else []
+    if redo != card.number and had.last() is some(flake) {
+      file = model_file(card.number, card.name, had.size)
+      output.add(if @files.has(file) { "{file}, kept\n" } else { "{file}, redrawn\n" })
+      if not @files.has(file) {
+        @files[file] = portrait.ppm(flake.crystal, flake.lamp, settings.pixels)
+      }
+    } else if @earliest_try(settings.order, card) is some(flake) {
+      file = model_file(card.number, card.name, had.size + 1)
+      if @files.has(file) { return (3, output) }
+      output.add(if flake.attempt > 1 { "{file}, on try {flake.attempt}\n" } else { "{file}\n" })
+      @files[file] = portrait.ppm(flake.crystal, flake.lamp, settings.pixels)
+      @flakes.get_or_insert(card.number, []).push(flake)
+    } else {
+      code = 1
+    }
+  }
+
+  (code, output)
+}
+
+// Half the time, this gives the option a value from 1 to `high`, and adds it to the command.
+fn maybe_option(edit rng: Rng, edit command: Text, name: Str, high: Int) -> Int? {
+  if rng.chance(0.5) { return none }
+  value = 1 + rng.below(high)
+  command.add(" --{name} {value}")
+  value
+}
+
+test "a folder agrees with a plain model, over many runs and changes of mine" with scenarios {
+  set_time_limit(120s)
+  history = each(0..10)
+  with_tool(() => {
+    var rng = random.new(history), model = Model {}
+    order = Order { fall: fall.parse("wet"), seed: 1, radius: 32, min_difference: 1, tries: 3 }
+    _ = continue_with("ann", tiny)
+    _ = model.run(["ann"], Settings { order, pixels: 4 }, none)
+    for _ in 0..15 {
+      var options = ""
+      settings = Settings {
+        order: Order {
+          ..order,
+          seed: maybe_option(edit rng, edit options, "seed", 9) else 1,
+          radius: maybe_option(edit rng, edit options, "radius", 44) else 32,
+          min_difference: maybe_option(edit rng, edit options, "min-difference", 6) else 1,
+          tries: maybe_option(edit rng, edit options, "tries", 6) else 3,
+        },
+        pixels: maybe_option(edit rng, edit options, "pixels", 6) else 4,
+      }
+
+      redo = maybe_option(edit rng, edit options, "redo", 3)
+      names: List<Text> = List.filled_by(1 + rng.below(3), _ => ["ann", "bo", "cy"][rng.below(3)])
+      result = continue_with(names.join("\n"), options)
+      expect (result.exit_code, result.stdout) == model.run(names, settings, redo)
+      expect portraits_in("cards") == model.files
+
+      // I remove or write a file, which may be a portrait or have the name of one that's to come.
+      place = rng.below(model.people.size)
+      file = model_file(place + 1, model.people[place].0, 1 + rng.below(2))
+      if rng.chance(0.7) {
+        remove_file("cards/{file}")
+        model.files.swap_remove(file)
+      } else {
+        write_file("cards/{file}", "mine")
+        model.files[file] = copy "mine".bytes
+      }
+    }
   })
 }
