@@ -74,6 +74,12 @@ fn read_record(folder: Path) -> List<u8>? {
 
 // Call this before a run's first portrait. It only saves a record that has changed.
 pub fn begin_run(folder: Path, record: Record) {
+  claim before io.remove(path, _) {
+    last io.list_names returned names and any name in names {
+      path == path_of(folder, name) and name.starts_with(".snowflake-draft-")
+    }
+  }
+
   io.sync(folder)  // A run that was stopped may have left a rename that a power cut could undo.
   if read_record(folder) != record.encode() { save_record(folder, record) }
 
@@ -83,12 +89,26 @@ pub fn begin_run(folder: Path, record: Record) {
   }
 }
 
-pub fn save_record(folder: Path, record: Record) {
+fn save_record(folder: Path, record: Record) {
+  claim if succeeds { io.save returned _ }
+  claim before io.save(path, saved, _) {
+    path == path_of(folder, ".snowflake-record") and saved == record.encode()
+  }
+
   io.save(path_of(folder, record_name), record.encode())
 }
 
 // Saves a new flake's portrait, and adds the flake to the record.
 pub fn give(folder: Path, edit record: Record, gift: Gift, picture: [u8]) {
+  claim if succeeds { record.gifts == old record.gifts + [gift] }
+
+  // A portrait never appears before a record with its flake, and all earlier ones, has been saved.
+  claim before io.rename_new(_, _, _) {
+    last save_record(place, saved) returned _
+      and place == folder
+      and saved.gifts == old record.gifts + [gift]
+  }
+
   portrait = path_of(folder, gift.file_name)
   if io.exists(portrait) { fail io.error(portrait, :exists) }
 

@@ -9,7 +9,7 @@ import ./folder
 import ./growth { Ending }
 import ./outline { Outline, percent_apart }
 import ./portrait
-import ./record { Gift, Pixels, Record, Settings }
+import ./record { Gift, Pixels, Record, Settings, is_enrolled }
 import ./snowfall { Flake, Order, Snowfall, Tries }
 
 // The upper limit keeps a slip of the finger from taking all of the machine's memory.
@@ -109,6 +109,17 @@ fn gift_to_keep(record: Record, card: Card, redo: Int?) -> Gift? {
 }
 
 fn keep_portrait(out: Path, gift: Gift, pixels: Pixels) {
+  // What's redrawn is the recorded try of the recorded order, whatever this run's order is.
+  claim before io.save_new(path, bytes, _) {
+    path == folder.path_of(out, gift.file_name)
+      and gift.order.flake_of(gift.card, gift.attempt) is some(flake)
+      and bytes == portrait.ppm(flake.crystal, flake.lamp, pixels)
+  }
+
+  claim if succeeds {
+    folder.has_portrait(out, gift) returned true or io.save_new returned _
+  }
+
   if folder.has_portrait(out, gift) { return io.write_stdout("{gift.file_name}, kept\n") }
 
   flake =
@@ -124,6 +135,17 @@ fn save_portrait(out: Path, settings: Settings, edit record: Record, card: Card,
   claim before io.stage(path, bytes, _, _) {
     path == folder.path_of(out, (old record).next_file_name(card))
       and bytes == portrait.ppm(flake.crystal, flake.lamp, settings.pixels)
+  }
+
+  // The record gains this flake's outline, and what's needed to grow it again.
+  claim if succeeds {
+    record.gifts.last() is some(added)
+      and record.gifts == old record.gifts + [added]
+      and added.card == card
+      and added.file_name == (old record).next_file_name(card)
+      and added.order == settings.order
+      and added.attempt == flake.attempt
+      and added.outline == flake.outline
   }
 
   gift = Gift {
@@ -160,27 +182,46 @@ fn report_miss(card: Card) {
   io.print_error("no flake for card {card.number}, {system.unquoted_line(card.name)}")
 }
 
-spec fn cards_settled() -> Int { save_portrait.calls.size + report_miss.calls.size }
+spec fn cards_served() -> Int { keep_portrait.calls.size + save_portrait.calls.size }
 
-spec fn is_like_a_saved_flake(order: Order, card: Card, attempt: Int) -> Bool {
-  any save_portrait(_, _, _, _, saved) returned _ {
-    order.flake_of(card, attempt) is some(flake)
-      and percent_apart(saved.outline, flake.outline) < order.min_difference
-  }
+spec fn cards_settled() -> Int { cards_served() + report_miss.calls.size }
+
+// `earlier` has the flakes that were given before this run.
+spec fn was_given(earlier: [Gift], shape: Outline) -> Bool {
+  (any gift in earlier { gift.outline == shape })
+    or any save_portrait(_, _, _, _, saved) returned _ { saved.outline == shape }
 }
 
-// Returns the number of cards that got no flake.
+spec fn is_like_a_given_flake(earlier: [Gift], order: Order, card: Card, attempt: Int) -> Bool {
+  order.flake_of(card, attempt) is some(flake)
+    and ((any gift in earlier {
+      percent_apart(gift.outline, flake.outline) < order.min_difference
+    })
+      or any save_portrait(_, _, _, _, saved) returned _ {
+        percent_apart(saved.outline, flake.outline) < order.min_difference
+      })
+}
+
+// Returns the number of cards that needed a flake and got none.
 fn make_cards(out: Path, settings: Settings, edit record: Record, list: [Card], redo: Int?) -> Int {
-  // Every card is either saved or reported, and the count of the reported is right.
+  // Every card is kept, saved or reported, and the count of the reported is right.
   claim if succeeds {
-    save_portrait never failed and save_portrait.calls.size + result == list.size
+    keep_portrait never failed
+      and save_portrait never failed
+      and cards_served() + result == list.size
   }
 
   claim if succeeds { report_miss.calls.size == result }
 
   // They go in the list's order, so none is settled twice, and each gets a flake of its own.
-  claim before save_portrait(_, _, _, card, flake) {
+  claim before keep_portrait(place, gift, pixels) {
+    list.get(cards_settled()) == gift.card and place == out and pixels == settings.pixels
+  }
+
+  claim before save_portrait(place, asked, _, card, flake) {
     list.get(cards_settled()) == card
+      and place == out
+      and asked == settings
       and identical(some(flake), settings.order.flake_of(card, flake.attempt))
   }
 
@@ -188,7 +229,12 @@ fn make_cards(out: Path, settings: Settings, edit record: Record, list: [Card], 
     list.get(cards_settled()) == card and last Snowfall.next_flake returned none
   }
 
-  // No crystal is photographed whose outline is too like one that has been saved.
+  // Nobody who has a flake gets another, unless their card is being redone.
+  claim before save_portrait(_, _, _, card, _) {
+    redo == card.number or every gift in old record.gifts { gift.card != card }
+  }
+
+  // No crystal is photographed whose outline is too like one from this run or an earlier one.
   claim before save_portrait(_, _, _, _, flake) {
     every save_portrait(_, _, _, _, earlier) returned _ {
       percent_apart(Outline.of(earlier.crystal), Outline.of(flake.crystal))
@@ -196,15 +242,23 @@ fn make_cards(out: Path, settings: Settings, edit record: Record, list: [Card], 
     }
   }
 
-  // A try is only passed over for being too like a portrait that has really been saved.
+  claim before save_portrait(_, _, _, _, flake) {
+    every gift in old record.gifts {
+      percent_apart(gift.outline, Outline.of(flake.crystal)) >= settings.order.min_difference
+    }
+  }
+
+  // A try is only passed over for being too like a flake that has really been given.
   claim before report_miss(card) {
     every attempt in 1..=settings.order.tries {
-      is_like_a_saved_flake(settings.order, card, attempt)
+      is_like_a_given_flake(old record.gifts, settings.order, card, attempt)
     }
   }
 
   claim before save_portrait(_, _, _, card, flake) {
-    every attempt in 1..flake.attempt { is_like_a_saved_flake(settings.order, card, attempt) }
+    every attempt in 1..flake.attempt {
+      is_like_a_given_flake(old record.gifts, settings.order, card, attempt)
+    }
   }
 
   folder.begin_run(out, record)
@@ -212,23 +266,25 @@ fn make_cards(out: Path, settings: Settings, edit record: Record, list: [Card], 
   var snowfall = Snowfall.new(settings.order, waiting, record.gifts.map(gift => gift.outline))
   var missed = 0
   for at, card in list {
-    invariant save_portrait.calls.size + missed == at and report_miss.calls.size == missed
-    invariant snowfall.settled == at and snowfall.cards == list and snowfall.order == settings.order
+    invariant cards_served() + missed == at and report_miss.calls.size == missed
+    invariant snowfall.order == settings.order
+    invariant every gift in old record.gifts {
+      record.gifts.has(gift) and snowfall.album.outlines.has(gift.outline)
+    }
+
     invariant every save_portrait(_, _, _, _, saved) returned _ {
       snowfall.album.outlines.has(saved.outline)
     }
 
-    invariant every kept in snowfall.album.outlines {
-      any save_portrait(_, _, _, _, saved) returned _ { saved.outline == kept }
-    }
+    invariant every kept in snowfall.album.outlines { was_given(old record.gifts, kept) }
 
     spec so_far = snowfall.album
     if gift_to_keep(record, card, redo) is some(gift) {
       keep_portrait(out, gift, settings.pixels)
     } else if snowfall.next_flake(card) is some(flake) {
-      // Each earlier try was refused by the album, which holds only outlines that were saved.
+      // Each earlier try was refused by the album, which holds only outlines that were given.
       prove every attempt in 1..flake.attempt {
-        is_like_a_saved_flake(settings.order, card, attempt)
+        is_like_a_given_flake(old record.gifts, settings.order, card, attempt)
       } by {
         prove settings.order.flake_of(card, attempt) is some(refused)
           and not album.has_room_for(so_far, refused.outline)
@@ -236,6 +292,13 @@ fn make_cards(out: Path, settings: Settings, edit record: Record, list: [Card], 
 
       save_portrait(out, settings, edit record, card, flake)
     } else {
+      prove every attempt in 1..=settings.order.tries {
+        is_like_a_given_flake(old record.gifts, settings.order, card, attempt)
+      } by {
+        prove settings.order.flake_of(card, attempt) is some(refused)
+          and not album.has_room_for(so_far, refused.outline)
+      }
+
       report_miss(card)
       missed += 1
     }
@@ -249,16 +312,32 @@ fn run(options: Options) {
 
   // The cards are made once, for the whole list, as the options ask.
   claim make_cards.calls.size <= 1
-  claim before make_cards(path, asked, _, list, _) {
+  claim before make_cards(path, asked, record, list, redo) {
+    first = record.first_run.order
     path == options.out.path()
-      and (options.pixels is none or asked.pixels == options.pixels)
-      and (options.fall is none or asked.order.fall == read_fall(options.fall))
-      and (options.seed is none or asked.order.seed == options.seed)
-      and (options.radius is none or asked.order.radius == options.radius)
-      and (options.min_difference is none or asked.order.min_difference == options.min_difference)
-      and (options.tries is none or asked.order.tries == options.tries)
+      and redo == options.redo
+      and asked.pixels == (options.pixels else record.first_run.pixels)
+      and asked.order.fall
+        == (if options.fall is some(stages) { fall.parse(stages) } else { first.fall })
+      and asked.order.seed == (options.seed else first.seed)
+      and asked.order.radius == (options.radius else first.radius)
+      and asked.order.min_difference == (options.min_difference else first.min_difference)
+      and asked.order.tries == (options.tries else first.tries)
       and last read_cards returned found
-      and found == list
+      and found.size == list.size
+      and every at, card in list { is_enrolled(record, found[at], card) }
+  }
+
+  // The run starts from all that the folder's record holds.
+  claim before make_cards(_, _, record, _, _) {
+    last read_record returned found
+      and if found is some(earlier) {
+        record.gifts == earlier.gifts
+          and record.first_run == earlier.first_run
+          and every person in earlier.people {
+            record.people.position(person) == earlier.people.position(person)
+          }
+      }
   }
 
   stages = read_fall(options.fall)
@@ -298,10 +377,15 @@ fn main() -> u8 {
     io.remove,
   ]
 
+  // Only two of them can replace or remove one, and they're kept for the record and for drafts.
+  claim never uses io.save except [folder.save_record]
+  claim never uses io.remove except [folder.begin_run]
+
   // No picture is saved by a way that the claims above don't cover.
   claim never uses io.rename_new except [save_portrait]
   claim never uses io.save_new except [keep_portrait]
   claim never uses save_portrait except [make_cards]
+  claim never uses keep_portrait except [make_cards]
   claim never uses make_cards except [run]
 
   // Apart from --help, the exit code is 0 only if everyone got a portrait.

@@ -20,6 +20,11 @@ pub type Record {
   pub readonly people: Set<(Text, Int)>,  // each card's name and namesakes, in order of number
   pub readonly gifts: List<Gift>,         // oldest first
 }
+  // Nobody's number ever changes, and nor do the first run's options.
+  claim every method {
+    @first_run == old @first_run
+      and every person in old @people { @people.position(person) == (old @people).position(person) }
+  }
 
 Record is Bytes { is_saved = true }
 
@@ -27,10 +32,26 @@ pub fn Record.new(take first_run: Settings) -> Record {
   Record { first_run, people: Set(), gifts: [] }
 }
 
+// Whether `card` is the listed person's, with the number that the record has for them.
+pub spec fn is_enrolled(record: Record, listed: Card, card: Card) -> Bool {
+  card.name == listed.name
+    and card.namesakes == listed.namesakes
+    and record.people.position((card.name, card.namesakes)) is some(place)
+    and card.number == place + 1
+}
+
 // Returns the list's cards with this folder's numbers. Newcomers get the next ones.
 pub fn Record.enroll(edit self, list: [Card]) -> List<Card> {
+  claim result.size == list.size and @gifts == old @gifts
+  claim every at, card in result { is_enrolled(self, list[at], card) }
+
   var numbered = List<Card>()
-  for card in list {
+  for at, card in list {
+    invariant numbered.size == at and every i, done in numbered { is_enrolled(self, list[i], done) }
+    invariant every known in old @people {
+      @people.position(known) == (old @people).position(known)
+    }
+
     person = (copy card.name, card.namesakes)
     place = @people.position(person) else @people.size
     @people.add(person)
@@ -41,6 +62,9 @@ pub fn Record.enroll(edit self, list: [Card]) -> List<Card> {
 }
 
 pub fn Record.latest_gift(self, card: Card) -> Gift? {
+  claim (result is none) == every gift in @gifts { gift.card != card }
+  claim if result is some(gift) { gift.card == card and @gifts.has(gift) }
+
   @gifts.last_where(gift => gift.card == card)
 }
 
