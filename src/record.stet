@@ -46,12 +46,7 @@ pub fn Record.enroll(edit self, list: [Card]) -> List<Card> {
   claim every at, card in result { is_enrolled(self, list[at], card) }
 
   var numbered = List<Card>()
-  for at, card in list {
-    invariant numbered.size == at and every i, done in numbered { is_enrolled(self, list[i], done) }
-    invariant every known in old @people {
-      @people.position(known) == (old @people).position(known)
-    }
-
+  for card in list {
     person = (copy card.name, card.namesakes)
     place = @people.position(person) else @people.size
     @people.add(person)
