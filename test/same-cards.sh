@@ -21,3 +21,7 @@ diff - sums <<END
 3109635786 120015 stars/007-gus.ppm
 3830370233 120015 stars/008-hal.ppm
 END
+
+# If the record's bytes change, check that older folders still open, and that their outlines can
+# still be compared with new ones.
+test "$(cksum < stars/.snowflake-record)" = '4048219624 7672'
