@@ -10,7 +10,8 @@ the manner of Gravner and Griffeath's model. A flake that's too like an earlier 
     tmp/snowflake tmp/list.txt --out tmp/stars --fall dry,wet:3 --seed 7
 
 The first run saves `001-ann.ppm`, `002-bo-li.ppm` and `003-zoë.ppm` in tmp/cards, and prints their
-names. The folder has to be new or empty. With no list, the names are read from standard input.
+names. Without `--continue`, the folder has to be new or empty. With no list, the names are read from
+standard input.
 
 ## Describing a fall
 A fall is its stages, from the crystal's center outward, with commas between them. Each is `arid` (5),
@@ -37,8 +38,33 @@ With the defaults, 60 cards take half a minute on four cores, and 200 about thre
 later cards need more tries. Dry air and large crystals are slower: one arid flake takes 2 seconds,
 or 15 at radius 500, and over four minutes at 1,000.
 
-The exit code is 0 if everyone got a flake. It's 1 if some didn't, and they're named on standard
-error. It's 2 for a bad option, list or folder, and 3 if a picture or a line couldn't be written.
+## Continuing a folder
+    echo Cy >> tmp/list.txt
+    tmp/snowflake tmp/list.txt --out tmp/cards --continue
+    tmp/snowflake tmp/list.txt --out tmp/cards --continue --redo 2
+
+Give `--continue` your whole list as it now stands. People are recognized by their exact names, and
+keep their numbers. Options default to the first run's, and any that you give apply to this run alone.
+If a run is killed, repeat it with `--continue`.
+
+| A card that | Gets | And prints |
+|-|-|-|
+| has its portrait, even a retouched one | nothing new | `001-ann.ppm, kept` |
+| has had its portrait removed | the same flake, at this run's `--pixels` | `001-ann.ppm, redrawn` |
+| is new, or was missed earlier | a flake unlike any that the folder has ever given | `004-cy.ppm` |
+| is named by `--redo` | another such flake, beside its old files | `002-bo-li.2.ppm, on try 2` |
+| is no longer listed | nothing, though its flake still counts | no line |
+
+Every run keeps a record in its folder, in the hidden file `.snowflake-record`. So move or copy the
+folder whole. 200 kept cards take a hundredth of a second, and redrawing them all about 45 seconds.
+
+## Exit codes
+| Code | Meaning |
+|-|-|
+| 0 | Everyone on the list has a portrait. |
+| 1 | Some cards got no flake, or a redo got no new one. They're named on standard error. |
+| 2 | Nothing was done: a bad option, list or `--redo`, or a folder that isn't empty, has files but no sound record to continue, or is in use by another run. |
+| 3 | A picture, the record or a line couldn't be written, as when a file of yours has a new portrait's name. |
 
 ## What's proved, and what's tested
 **Proved**
@@ -47,17 +73,23 @@ error. It's 2 for a bad option, list or folder, and 3 if a picture or a line cou
   touches the crystal, so the check for that can't stop a run.
 - Growth ends. This rests on a limit that's checked at every step: a flake that gains no ring in
   100,000 steps is stopped. That a flake reaches its full radius first is only tested.
-- The outlines of any two crystals that a run photographs differ by at least `--min-difference`, as
-  the program traces them. That its tracing matches the pictures is only tested.
-- A card gets the earliest of its own tries that differs enough from all the flakes before it. It
-  goes without only if all `--tries` of them are too like one.
-- Cards are saved or reported in the list's order, none of them twice, and in a run that reaches the
-  end, none is left out. A miss is reported with its card's number and name. A card's file is given
+- A new crystal's outline differs by at least this run's `--min-difference` from every other of the
+  run, and from every one in the record that the run read, as the program traces them. A new portrait
+  only appears after a record with its flake and all of those has been saved. That the next run reads
+  back just the flakes that were given, and that the tracing matches the pictures, are only tested.
+- A card that needs a flake gets the earliest of its own tries that differs enough from all of those.
+  It goes without only if all `--tries` of them are too like one.
+- Everyone in the record that was read keeps their number. One who has a flake there gets no other
+  unless `--redo` names their card. A redraw shows the try and options of a recorded flake of that
+  card. That it's the latest one is only tested.
+- Cards are kept, saved or reported in the list's order, none of them twice, and in a run that reaches
+  the end, none is left out. A miss is reported with its card's number and name. A card's file is given
   the portrait of the crystal that was accepted for it. Reading the list, spelling a file's name and
   drawing the portrait are only tested.
-- Once the options have been read, the exit code is 0 only if every card got a portrait. That each
-  name on the list becomes a card is only tested.
-- Files are only written by a call that refuses to replace one.
+- Once the options have been read, the exit code is 0 only if every card's portrait was saved or
+  found. Finding one, and that each name on the list becomes a card, are only tested.
+- No file but `.snowflake-record` is ever replaced. None is removed unless its name starts with
+  `.snowflake-draft-`, apart from a save's own `.saving~` files.
 
 **Only tested**
 - The border leaves no mark. Growth stops before the vapor at the border could change at all, and
@@ -77,12 +109,19 @@ error. It's 2 for a bad option, list or folder, and 3 if a picture or a line cou
   five crystals and eleven portraits are compared with saved checksums.
 - Reading and varying a fall, the optics, the PPM files, the other messages and exit codes, and two
   runs into one folder.
+- Continuing: the lines, exit codes and portraits of 150 runs, with removals, redos and files in the
+  way, agree with a plain model. Refusals change nothing, and a damaged record is noticed.
+- Interruptions: first runs, later runs and redos recover from simulated kills, power cuts and disk
+  errors, and the built program from real kills.
 
 **Checked at run time**
-- Indexes, arithmetic and the range of a cell's vapor. It isn't proved that none of these checks can
-  fail. One that did would stop the run with exit code 101.
+- Indexes, arithmetic, the range of a cell's vapor, and that flakes are asked for in the order that they
+  were grown ahead. It isn't proved that none of these checks can fail. One that did would stop the
+  run with exit code 101.
 
-One check is too slow for `stet test --scripts`. Run it after a change to growth, outlines or optics:
+Two checks are too slow for `stet test --scripts`. Run the first after a change to growth, outlines or
+optics, and the second after a change to the record:
 
     stet build -o tmp/snowflake
     PROGRAM=$PWD/tmp/snowflake stet run slow/sixty-cards.stet
+    PROGRAM=$PWD/tmp/snowflake slow/two-hundred-kept.sh
