@@ -229,6 +229,18 @@ fn make_cards(out: Path, settings: Settings, edit record: Record, list: [Card], 
     list.get(cards_settled()) == card and last Snowfall.next_flake returned none
   }
 
+  // What's kept comes from the record, and the record loses no flake along the way.
+  claim before keep_portrait(_, gift, _) {
+    last Record.latest_gift returned found and found == gift
+  }
+
+  claim before save_portrait(_, _, current, _, _) {
+    (every gift in old record.gifts { current.gifts.has(gift) })
+      and every save_portrait(_, _, _, _, saved) returned _ {
+        any gift in current.gifts { gift.outline == saved.outline }
+      }
+  }
+
   // Nobody who has a flake gets another, unless their card is being redone.
   claim before save_portrait(_, _, _, card, _) {
     redo == card.number or every gift in old record.gifts { gift.card != card }
@@ -274,6 +286,7 @@ fn make_cards(out: Path, settings: Settings, edit record: Record, list: [Card], 
 
     invariant every save_portrait(_, _, _, _, saved) returned _ {
       snowfall.album.outlines.has(saved.outline)
+        and any gift in record.gifts { gift.outline == saved.outline }
     }
 
     invariant every kept in snowfall.album.outlines { was_given(old record.gifts, kept) }
