@@ -1,8 +1,7 @@
 # Notes
 
 ## Open questions
-- **Should a redo that finds no flake redraw the card's removed portrait?** That shortfall is to be
-  "reported only on standard error", and a redraw prints a line. So we leave it to the next `--continue`.
+None.
 
 ## Rules that must always hold
 1. My snowflake is one piece. No speck of ice floats beside it.
@@ -11,13 +10,14 @@
 4. A new flake differs enough from every flake its folder has ever given, however many runs that took,
    and wherever they were stopped.
 5. Everyone on my list gets a portrait, or I'm told who didn't.
-6. The same list, fall and seed give me the same cards again, in a later build too.
+6. The same list, fall, seed and colors give me the same cards again, in a later build too.
 7. No portrait, or file of mine, is ever overwritten or removed.
 8. Once someone has a flake, their number never changes, and their crystal and colors change only if
    I redo that card.
 9. If a run without `--redo` is killed, repeating it with `--continue` ends with the portraits that it
    would have made. A killed redo has either happened or not.
 10. A run that's refused changes nothing.
+11. My choice of colors never changes who gets which crystal, or who goes without.
 
 ## Other rules
 - The list is UTF-8, and any of Unicode's line breaks ends a name, including a lone carriage return.
@@ -42,10 +42,15 @@
   judged and saved, and its line of output says so, as it does for a flake that was regrown.
 - A flake that gains no ring in 100,000 steps is stopped, and treated in the same way.
 - Every portrait shows its flake upright and filling the frame, under one of six color filters.
+  `--colors` changes only the filter, and not the direction of the light.
+- A run's `--colors` goes to every flake that it gives, whether the card is new, missed earlier or
+  redone. A removed portrait is redrawn in the colors that it had, whatever `--colors` says (rule 8).
+- A folder from before `--colors` counts as `mixed`.
 - Everyone on the list has their number, and a first run's options are recorded, before any flake is
   grown. Both stand even if the run then stops early.
 - A flake is given at the moment that its portrait appears. If a run stops before that, the flake
   counts for nothing, and a redo hasn't happened.
+- A redo that finds no flake leaves that card to the next `--continue`, even if its portrait is gone.
 - A file that has a new portrait's name only stops a run that has a flake to save there. So one that
   blocks a redo doesn't stop a plain `--continue`.
 - A link in a given portrait's place counts as that portrait, and isn't followed. A folder in its
