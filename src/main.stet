@@ -7,6 +7,7 @@ import ./cards { Card }
 import ./fall { Fall }
 import ./folder
 import ./growth { Ending }
+import ./microscope { Colors }
 import ./outline { Outline, percent_apart }
 import ./portrait
 import ./record { Gift, Pixels, Record, Settings, is_enrolled }
@@ -30,6 +31,7 @@ data Options {
   tries: Tries?,                   // the most flakes to grow for a card (100 by default)
   radius: Radius?,                 // a larger crystal is finer, and takes longer (240 by default)
   pixels: Pixels?,                 // the width and height of a portrait (1200 by default)
+  colors: Colors?,                 // the color filter for new flakes (mixed by default)
 } where redo is none or continues, "--redo needs --continue"
 
 Options is cli.Cli {
@@ -38,7 +40,8 @@ Options is cli.Cli {
   continues as "--continue",
   fall as "--fall STAGES",
   min_difference as "--min-difference PERCENT",
-  radius as "--radius CELLS"
+  radius as "--radius CELLS",
+  colors as "--colors NAME"
 }
 
 const default_settings = Settings {
@@ -48,6 +51,7 @@ const default_settings = Settings {
     radius: 240,
     min_difference: 15,
     tries: 100,
+    colors: :mixed,
   },
   pixels: 1200,
 }
@@ -61,6 +65,7 @@ fn Options.settings(self, stages: Fall?, defaults: Settings) -> Settings {
       radius: @radius else defaults.order.radius,
       min_difference: @min_difference else defaults.order.min_difference,
       tries: @tries else defaults.order.tries,
+      colors: @colors else defaults.order.colors,
     },
     pixels: @pixels else defaults.pixels,
   }
@@ -336,6 +341,7 @@ fn run(options: Options) {
       and asked.order.radius == (options.radius else first.radius)
       and asked.order.min_difference == (options.min_difference else first.min_difference)
       and asked.order.tries == (options.tries else first.tries)
+      and asked.order.colors == (options.colors else first.colors)
       and last read_cards returned found
       and found.size == list.size
       and every at, card in list { is_enrolled(record, found[at], card) }

@@ -17,11 +17,24 @@ table Filter | glow: u32 | shade: u32 | key: u32 | fill: u32 {
   sapphire   | 0x2c4fc0  | 0x0b0f45   | 0xe8f8ff | 0xff7ec0
 }
 
+// The card maker's choice. With no filter, each flake gets one at random.
+pub table Colors | filter: Filter? {
+  midnight       | :midnight
+  glacier        | :glacier
+  twilight       | :twilight
+  aurora         | :aurora
+  cranberry      | :cranberry
+  sapphire       | :sapphire
+  mixed          | none
+}
+
 // `toward_key` is the direction of the filter's bright side.
 pub type Lamp { glow: Rgb, shade: Rgb, key: Rgb, fill: Rgb, toward_key: Vec2 }
 
-pub fn Lamp.pick(edit rng: Rng) -> Lamp {
-  filter = Filter.all[rng.below(Filter.all.size)]
+pub fn Lamp.pick(colors: Colors, edit rng: Rng) -> Lamp {
+  // This is drawn even if it isn't used, so that the light and the crystal get the same numbers.
+  at_random = Filter.all[rng.below(Filter.all.size)]
+  filter = colors.filter else at_random
   Lamp {
     glow: srgb(filter.glow),
     shade: srgb(filter.shade),
@@ -90,7 +103,7 @@ test "flat ice bends no light, and a thin prism bends it by the textbook angle" 
 
 test "a slope that faces the bright side is brighter than one that faces away" (seed: Int) {
   var rng = random.new(seed)
-  lamp = Lamp.pick(edit rng)
+  lamp = Lamp.pick(:mixed, edit rng)
   facing = lamp.color(Surface { cover: 1.0, slope: lamp.toward_key * -0.6 }, vec2(0.0, 0.0))
   away = lamp.color(Surface { cover: 1.0, slope: lamp.toward_key * 0.6 }, vec2(0.0, 0.0))
   expect facing.r + facing.g + facing.b > 2.0 * (away.r + away.g + away.b)

@@ -112,7 +112,7 @@ test "one cell that closes off a large bay doesn't make another flake" {
 
 fn pictured(crystal: Crystal) -> List<u32> {
   var rng = random.new(1)
-  tracing.trace_outline(portrait.ppm(crystal, Lamp.pick(edit rng), tracing.pixels))
+  tracing.trace_outline(portrait.ppm(crystal, Lamp.pick(:mixed, edit rng), tracing.pixels))
 }
 
 test "in a small flake or a large one, a bay counts for no more than the portrait shows" {

@@ -6,7 +6,7 @@ import ./hex { Cell }
 
 fn photograph(crystal: Crystal, pixels: Int) -> List<u8> {
   var rng = random.new(1)
-  ppm(crystal, Lamp.pick(edit rng), pixels)
+  ppm(crystal, Lamp.pick(:mixed, edit rng), pixels)
 }
 
 test "a portrait is a square PPM" {
@@ -20,7 +20,7 @@ test "the crystal reaches nearly to the frame, and never touches it" {
   plate = growth.grow(List.filled(40, Air { humidity: 0.4, warmth: 0.5 }), 300).crystal
   picture = photograph(plate, 50).last_items(3 * 50 * 50).chunks(3).map(pixel => copy pixel)
   var rng = random.new(1)
-  lamp = Lamp.pick(edit rng)
+  lamp = Lamp.pick(:mixed, edit rng)
 
   var rows_with_ice = Set<Int>()
   for at, pixel in picture {
@@ -72,7 +72,7 @@ test "a branched flake's portrait shows just its ice, in one piece, with six lik
   (stages, seed) = each(("wet", 1), ("dry,wet:3", 2), ("damp:3,arid", 3))
   var rng = random.new(seed)
   flake = growth.grow(fall.parse(stages).vary(100, edit rng), 600).crystal
-  shown = shown_pixels(flake, Lamp.pick(edit rng))
+  shown = shown_pixels(flake, Lamp.pick(:mixed, edit rng))
 
   // It's branched, since there's air between its arms.
   expect flake.has(Cell { q: 100, r: 0 }) and not flake.has(Cell { q: 42, r: 42 })

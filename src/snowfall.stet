@@ -6,12 +6,19 @@ import ./cards { Card }
 import ./crystal { Crystal }
 import ./fall { Fall }
 import ./growth { Ending, Grown }
-import ./microscope { Lamp }
+import ./microscope { Colors, Lamp }
 import ./outline { Outline }
 
 pub type Tries = Int where it >= 1
 
-pub data Order { fall: Fall, seed: Int, radius: Size, min_difference: MinDifference, tries: Tries }
+pub data Order {
+  fall: Fall,
+  seed: Int,
+  radius: Size,
+  min_difference: MinDifference,
+  tries: Tries,
+  colors: Colors = :mixed,  // Records from before --colors don't have this.
+}
 
 // `attempt` counts from 1.
 pub type Flake {
@@ -35,7 +42,7 @@ fn border_for(radius: Int) -> Int { 5 * radius + 100 }
 
 fn Order.grow(self, card: Card, attempt: Int) -> Flake {
   var rng = random.stream(card.seed(@seed), attempt)
-  lamp = Lamp.pick(edit rng)
+  lamp = Lamp.pick(@colors, edit rng)
   Grown { crystal, ending } = growth.grow(@fall.vary(@radius, edit rng), border_for(@radius))
   Flake { attempt, outline: Outline.of(crystal), crystal, ending, lamp }
 }
