@@ -72,6 +72,12 @@ fn read_record(folder: Path) -> List<u8>? {
   io.read(path_of(folder, record_name)) catch io.Error { reason: :missing, .. } { return none }
 }
 
+// An earlier build may have saved the same record in other bytes.
+fn has_record(folder: Path, current: Record) -> Bool {
+  saved = read_record(folder) else return false
+  record.decode(saved)?.encode() == current.encode()
+}
+
 // Call this before a run's first portrait. It only saves a record that has changed.
 pub fn begin_run(folder: Path, record: Record) {
   claim before io.remove(path, _) {
@@ -81,7 +87,7 @@ pub fn begin_run(folder: Path, record: Record) {
   }
 
   io.sync(folder)  // A run that was stopped may have left a rename that a power cut could undo.
-  if read_record(folder) != record.encode() { save_record(folder, record) }
+  if not has_record(folder, record) { save_record(folder, record) }
 
   // This comes second, or a kill would leave a withdrawn flake looking as if it had been given.
   for name in io.list_names(folder) {

@@ -555,6 +555,30 @@ test "other colors are refused, and the refusal and the help list the choices" w
   })
 }
 
+// The last build without --colors saved this for Ann, with the options in `tiny`.
+const record_before_colors: [u8] = embed "../test/before-colors.record"
+
+test "a folder from before --colors counts as mixed" with scenarios {
+  with_tool(() => {
+    write_file(record_file, record_before_colors)
+    expect continue_with("Ann", "--colors aurora") == printed(["001-ann.ppm, redrawn"])
+    expect continue_with("Bo\nCy").exit_code == 0
+    _ = run_command("-o whole {tiny} --colors mixed", input: "Ann\nBo\nCy")
+    expect files_in("cards") == files_in("whole")
+  })
+}
+
+test "keeping the cards of a folder from before --colors writes nothing" with scenarios {
+  with_tool(() => {
+    write_file(record_file, record_before_colors)
+    write_file("cards/001-ann.ppm", "retouched")
+    before = files_in("cards")
+    main_host().edit_disk((edit disk) => { disk.free_bytes = 0 })
+    expect continue_with("Ann") == printed(["001-ann.ppm, kept"])
+    expect files_in("cards") == before
+  })
+}
+
 // The ticket's rules, written plainly. `flakes` has each card's flakes, by its number.
 type Model {
   people: List<(Text, Int)> = [],
