@@ -590,15 +590,17 @@ fn model_file(number: Int, name: Str, edition: Int) -> Text {
   "00{number}-{name}{if edition > 1 { ".{edition}" } else { "" }}.ppm"
 }
 
+// Tries are judged as if no colors had been chosen.
 fn Model.earliest_try(self, order: Order, card: Card) -> Flake? {
+  mixed = Order { ..order, colors: :mixed }
   for attempt in 1..=order.tries {
-    flake = order.flake_of(card, attempt) else panic("the order has this try")
+    flake = mixed.flake_of(card, attempt) else panic("the order has this try")
     if @flakes.all(
       (_, given) => given.all(
         other => outline.difference(other.outline, flake.outline) >= order.min_difference
       )
     ) {
-      return flake
+      return order.flake_of(card, attempt)
     }
   }
 
@@ -656,12 +658,22 @@ test "a folder agrees with a plain model, over many runs and changes of mine" wi
   set_time_limit(120s)
   history = each(0..10)
   with_tool(() => {
-    var rng = random.new(history), model = Model {}
-    order = Order { fall: fall.parse("wet"), seed: 1, radius: 32, min_difference: 1, tries: 3 }
-    _ = continue_with("ann", tiny)
+    var rng = random.new(history), color_rng = random.new(100 + history), model = Model {}
+    first_colors = Colors.all[history % Colors.all.size]
+    order = Order {
+      fall: fall.parse("wet"),
+      seed: 1,
+      radius: 32,
+      min_difference: 1,
+      tries: 3,
+      colors: first_colors,
+    }
+
+    _ = continue_with("ann", "{tiny} --colors {first_colors.name}")
     _ = model.run(["ann"], Settings { order, pixels: 4 }, none)
     for _ in 0..15 {
-      var options = ""
+      colors = if color_rng.chance(0.5) { none } else { color_rng.choice(Colors.all) }
+      var options = if colors is some(chosen) { "--colors {chosen.name}" } else { "" }
       settings = Settings {
         order: Order {
           ..order,
@@ -669,6 +681,7 @@ test "a folder agrees with a plain model, over many runs and changes of mine" wi
           radius: maybe_option(edit rng, edit options, "radius", 44) else 32,
           min_difference: maybe_option(edit rng, edit options, "min-difference", 6) else 1,
           tries: maybe_option(edit rng, edit options, "tries", 6) else 3,
+          colors: colors else first_colors,
         },
         pixels: maybe_option(edit rng, edit options, "pixels", 6) else 4,
       }

@@ -21,6 +21,6 @@ diff -r -x '.*.saving~' whole cards
 
 # Every portrait comes back from the record alone.
 rm cards/*
-"$PROGRAM" list --out cards --continue --seed 8 --fall arid > printed
+"$PROGRAM" list --out cards --continue --seed 8 --fall arid --colors aurora > printed
 test "$(grep -c ', redrawn$' printed)" = 8
 diff -r -x '.*.saving~' whole cards
