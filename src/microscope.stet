@@ -31,6 +31,19 @@ pub table Colors | filter: Filter? {
 // `toward_key` is the direction of the filter's bright side.
 pub type Lamp { glow: Rgb, shade: Rgb, key: Rgb, fill: Rgb, toward_key: Vec2 }
 
+pub spec fn have_same_direction(a: Lamp, b: Lamp) -> Bool { identical(a.toward_key, b.toward_key) }
+
+// Whether the lamp has the filter of that name, or for `mixed`, any of the six.
+pub spec fn has_colors(lamp: Lamp, colors: Colors) -> Bool {
+  any filter in Filter.all {
+    (colors == :mixed or colors.name == filter.name)
+      and identical(lamp.glow, srgb(filter.glow))
+      and identical(lamp.shade, srgb(filter.shade))
+      and identical(lamp.key, srgb(filter.key))
+      and identical(lamp.fill, srgb(filter.fill))
+  }
+}
+
 pub fn Lamp.pick(colors: Colors, edit rng: Rng) -> Lamp {
   // This is drawn even if it isn't used, so that the light and the crystal get the same numbers.
   at_random = Filter.all[rng.below(Filter.all.size)]

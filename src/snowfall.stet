@@ -49,6 +49,8 @@ fn Order.grow(self, card: Card, attempt: Int) -> Flake {
 
 // The flake of one of the card's tries, for claims to name. It's none beyond the order's tries.
 pub fn Order.flake_of(self, card: Card, attempt: Int) -> Flake? {
+  claim if result is some(flake) { microscope.has_colors(flake.lamp, @colors) }
+
   if 1 <= attempt <= @tries { @grow(card, attempt) } else { none }
 }
 
@@ -67,6 +69,42 @@ pub spec fn is_due(order: Order, card: Card, album: Album, given: Flake?) -> Boo
   identical(given, order.flake_of(card, flake.attempt))
     and has_room_for(album, flake.outline)
     and are_refused(order, card, flake.attempt - 1, album)
+}
+
+// Whether both are none, or they're the same flake in all but the lamp's filter.
+pub spec fn is_same_but_for_filter(a: Flake?, b: Flake?) -> Bool {
+  one = a else return b is none
+  b is some(other)
+    and one.attempt == other.attempt
+    and identical(one.crystal, other.crystal)
+    and one.ending == other.ending
+    and one.outline == other.outline
+    and microscope.have_same_direction(one.lamp, other.lamp)
+}
+
+pub proof fn colors_change_no_try(order: Order, colors: Colors, card: Card, attempt: Int) {
+  claim is_same_but_for_filter(
+    order.flake_of(card, attempt),
+    Order { ..order, colors }.flake_of(card, attempt),
+  )
+}
+
+// The choice of colors never changes which crystal a card gets, or whether it goes without.
+pub proof fn colors_change_no_crystal(
+  order: Order,
+  colors: Colors,
+  card: Card,
+  album: Album,
+  given: Flake?,
+  recolored: Flake?,
+) {
+  require is_due(order, card, album, given)
+  require is_due(Order { ..order, colors }, card, album, recolored)
+
+  claim is_same_but_for_filter(given, recolored)
+
+  if given is some(flake) { colors_change_no_try(order, colors, card, flake.attempt) }
+  if recolored is some(flake) { colors_change_no_try(order, colors, card, flake.attempt) }
 }
 
 // Returns the card's earliest flake that the album accepts, or none if its tries run out.
