@@ -28,7 +28,7 @@ times as much to the radius as `damp` does. Each card gets its own variation of 
 
 | Option | Default | |
 |-|-|-|
-| `--seed` | 1 | Another seed gives other flakes and colors. |
+| `--seed` | 1 | Another seed gives other flakes, and another mix of colors. |
 | `--min-difference` | 15 | Lay two outlines on each other, at the same size. Of the area that either covers, at least this percentage must be covered by only one. |
 | `--tries` | 100 | How many flakes to grow for a card before giving up on it. |
 | `--radius` | 240 | The crystal's radius in cells, up to 1,000. Larger ones have finer detail. Small ones look more alike: at 100, the default fall serves only about 9 cards. |
@@ -37,6 +37,22 @@ times as much to the radius as `damp` does. Each card gets its own variation of 
 With the defaults, 60 cards take half a minute on four cores, and 200 about three minutes, since
 later cards need more tries. Dry air and large crystals are slower: one arid flake takes 2 seconds,
 or 15 at radius 500, and over four minutes at 1,000.
+
+## Choosing colors
+    tmp/snowflake tmp/list.txt --out tmp/red --colors cranberry
+
+| `--colors` | Background | Glints on the ice |
+|-|-|-|
+| `midnight` | navy blue | cream and sky blue |
+| `glacier` | teal blue | white and cornflower blue |
+| `twilight` | deep purple | peach and pale blue |
+| `aurora` | dark sea green | mint and lilac |
+| `cranberry` | wine red | pale gold and lavender |
+| `sapphire` | royal blue | white and pink |
+| `mixed` (the default) | one of those six for each card, by chance | |
+
+Only the color filter changes, and not the crystal, the framing or the direction of the light. So to
+see a first run's cards in another color, repeat it in a new folder with another `--colors`.
 
 ## Continuing a folder
     echo Cy >> tmp/list.txt
@@ -50,7 +66,7 @@ If a run is killed, repeat it with `--continue`.
 | A card that | Gets | And prints |
 |-|-|-|
 | has its portrait, even a retouched one | nothing new | `001-ann.ppm, kept` |
-| has had its portrait removed | the same flake, at this run's `--pixels` | `001-ann.ppm, redrawn` |
+| has had its portrait removed | the same flake in the same colors, at this run's `--pixels` | `001-ann.ppm, redrawn` |
 | is new, or was missed earlier | a flake unlike any that the folder has ever given | `004-cy.ppm` |
 | is named by `--redo` | another such flake, beside its old files | `002-bo-li.2.ppm, on try 2` |
 | is no longer listed | nothing, though its flake still counts | no line |
@@ -79,7 +95,10 @@ folder whole. 200 kept cards take a hundredth of a second, and redrawing them al
   back just the flakes that were given, and that the tracing matches the pictures, are only tested.
 - A card that needs a flake gets the earliest of its own tries that differs enough from all of those.
   It goes without only if all `--tries` of them are too like one.
-- Everyone in the record that was read keeps their number. One who has a flake there gets no other
+- Given the same earlier flakes, a card gets the same crystal on the same try, lit from the same
+  direction, or else goes without, whatever `--colors` is. A new flake's lamp has the filter that was
+  chosen. That the picture shows those colors is only tested.
+ their number. One who has a flake there gets no other
   unless `--redo` names their card. A redraw shows the try and options of a recorded flake of that
   card. That it's the latest one is only tested.
 - Cards are kept, saved or reported in the list's order, none of them twice, and in a run that reaches
@@ -107,10 +126,12 @@ folder whole. 200 kept cards take a hundredth of a second, and redrawing them al
   with six arms that match to within a pixel.
 - The same input gives the same pictures, on one core or several, and from one build to the next:
   five crystals and eleven portraits are compared with saved checksums.
+- A whole run prints the same lines under each `--colors`, and a card that `mixed` gives that filter
+  has the very same picture. A folder from before `--colors` continues as `mixed`.
 - Reading and varying a fall, the optics, the PPM files, the other messages and exit codes, and two
   runs into one folder.
-- Continuing: the lines, exit codes and portraits of 150 runs, with removals, redos and files in the
-  way, agree with a plain model. Refusals change nothing, and a damaged record is noticed.
+- Continuing: the lines, exit codes and portraits of 150 runs, with removals, redos, other colors and
+  files in the way, agree with a plain model. Refusals change nothing, and a damaged record is noticed.
 - Interruptions: first runs, later runs and redos recover from simulated kills, power cuts and disk
   errors, and the built program from real kills.
 
