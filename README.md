@@ -85,30 +85,35 @@ folder whole. 200 kept cards take a hundredth of a second, and redrawing them al
 ## What's proved, and what's tested
 **Proved**
 - A crystal's ice is exactly the same after a sixth of a turn, and in a mirror.
-- All of its ice is joined to the center through ice. Growth only ever tries to freeze air that
-  touches the crystal, so the check for that can't stop a run.
+- All of its ice is joined to the center through ice.
 - Growth ends. This rests on a limit that's checked at every step: a flake that gains no ring in
   100,000 steps is stopped. That a flake reaches its full radius first is only tested.
-- A new crystal's outline differs by at least this run's `--min-difference` from every other of the
-  run, and from every one in the record that the run read, as the program traces them. A new portrait
-  only appears after a record with its flake and all of those has been saved. That the next run reads
-  back just the flakes that were given, and that the tracing matches the pictures, are only tested.
-- A card that needs a flake gets the earliest of its own tries that differs enough from all of those.
-  It goes without only if all `--tries` of them are too like one.
-- Given the same earlier flakes, a card gets the same crystal on the same try, lit from the same
-  direction, or else goes without, whatever `--colors` is. A new flake's lamp has the filter that was
-  chosen. That the picture shows those colors is only tested.
- their number. One who has a flake there gets no other
-  unless `--redo` names their card. A redraw shows the try and options of a recorded flake of that
-  card. That it's the latest one is only tested.
-- Cards are kept, saved or reported in the list's order, none of them twice, and in a run that reaches
-  the end, none is left out. A miss is reported with its card's number and name. A card's file is given
-  the portrait of the crystal that was accepted for it. Reading the list, spelling a file's name and
-  drawing the portrait are only tested.
-- Once the options have been read, the exit code is 0 only if every card's portrait was saved or
-  found. Finding one, and that each name on the list becomes a card, are only tested.
+- A new flake's outline, as the program traces it, differs by at least this run's `--min-difference`
+  from every other of the run, and from every one in the record that the run read.
+- A new flake is the earliest of its card's tries that differs enough. A card goes without only if all
+  `--tries` of them are too like an earlier flake.
+- Given the same earlier flakes, `--colors` never changes whether a card gets a flake, which crystal
+  it gets, or the direction of the light. A new flake is drawn with the filter that you chose.
+- Everyone in the record that the run read keeps their number. Anyone who has a flake there gets no
+  other unless `--redo` names their card. That `--redo` does give another is only tested.
+- A new portrait is drawn from the crystal that was accepted for its card. It only appears once a
+  record with that flake and all the earlier ones has been saved.
+- A redrawn portrait is grown from one of that card's recorded flakes. That it's the latest one is
+  only tested.
+- Each card is kept, redrawn, given a flake, or reported by its number and name. That happens once for
+  each, in the list's order, unless the run stops early.
+- Once the options have been read, the exit code is 0 only if every card's portrait was saved or found.
 - No file but `.snowflake-record` is ever replaced. None is removed unless its name starts with
   `.snowflake-draft-`, apart from a save's own `.saving~` files.
+
+Those rules rely on three jobs that are only tested:
+- **Remembering between runs.** The proofs cover one run. They don't say that the next one reads back
+  the same people, options and flakes. In one known case it doesn't: a copy of a folder that still has
+  a killed run's leftover can forget its last flake (see REVIEWS.md).
+- **Drawing and tracing:** that a picture shows its crystal and colors, and that the traced outline is
+  the one in the picture.
+- **Names and files:** making a card of each name on the list, spelling its file's name, and telling
+  whether its portrait is there.
 
 **Only tested**
 - The border leaves no mark. Growth stops before the vapor at the border could change at all, and
@@ -120,7 +125,7 @@ folder whole. 200 kept cards take a hundredth of a second, and redrawing them al
 - The saved pictures differ enough, when a separate tracer floods their backgrounds. That's tried on 8
   cards, on 60 by the slow check below, on a pair at radius 700, and on drawn bays out to radius
   1,000, all at the default `--pixels`. A smaller picture can blur an inlet that the program counts as
-  open: at 300 pixels, two outlines came out only 9% apart.
+  open: at 300 pixels, two outlines came out only 6% apart.
 - Each name on the list gets one card, whatever its line ends with, and a blank line gets none.
 - A branched flake's portrait shows all of its ice and no more than an edge around it, in one piece,
   with six arms that match to within a pixel.
