@@ -59,3 +59,77 @@ These were all seen, and may be what you want.
   1,398 flakes or a fall of 20,000 stages all continue.
 
 I didn't retry the border against a larger grid, or a picture of 10,000 pixels.
+
+## 2027-01-08, at 31fd79a
+
+A second review, of what the first didn't try. The code is the same, so the bug above is still open.
+
+### Bug: a run whose folder is replaced overwrites the new folder's record
+A run is still going when its folder is deleted, and another list is started under the same name.
+
+    seq -f 'Guest %g' 30 > guests
+    printf 'Ann\nBo\n' > list
+    tmp/main guests --out cards &
+    sleep 0.5; rm -r cards
+    tmp/main list --out cards    # 001-ann.ppm and 002-bo.ppm
+    wait
+    tmp/main list --out cards --continue
+
+- **Right:** one of the two runs stops, or is refused. If Ann and Bo got their flakes, the last line
+  prints `001-ann.ppm, kept` and `002-bo.ppm, kept`. By README.md, two runs can't use one folder. By
+  NOTES.md, a given flake always counts (rule 4), and its owner keeps it and their number (rule 8).
+- **Seen:** every run exits 0, with no warning. The folder has two cards numbered 001 and two numbered
+  002, and its record has lost Ann and Bo. The last line prints `031-ann.ppm, on try 2` and
+  `032-bo.ppm, on try 2`, which are new flakes. That happened five times of six. In the other, the
+  guests' run stopped with exit 3.
+- `mv cards old` in place of `rm -r cards` does the same.
+- It doesn't take two runs. A finished folder loses its record too, if it's moved into the place of
+  `cards` during the run, or if `--out` is a link that's pointed at it meanwhile.
+
+No picture is lost, but the forgotten ones can no longer be kept or redrawn.
+
+### Bug: joining or sorting lists gives someone a second number and flake
+These lists start with a byte order mark, as a spreadsheet's UTF-8 export often does.
+
+    printf '\357\273\277Ann\r\nBo\r\n' > family
+    printf '\357\273\277Cy\r\nDee\r\n' > late
+    tmp/main family --out cards
+    tmp/main late --out cards --continue    # 003-cy.ppm and 004-dee.ppm
+    cat family late | tmp/main --out cards --continue
+
+- **Right:** `003-cy.ppm, kept`. Cy's line is the same, byte for byte, as when it got its flake, and
+  the mark is no part of a name. People are recognized wherever they stand in the list (rule 8).
+- **Seen:** the other three are kept, but Cy gets `005-cy.ppm`, a new flake, with exit 0.
+- Sorting one such list does the same: after a run on Cy, Ann and Bo, `sort` turned `001-cy.ppm` into
+  `004-cy.ppm`.
+
+The first portrait stays, and nothing is lost.
+
+### For the owner to decide
+These were all seen, and may be what you want.
+- **`--redo 1 --redo 2` redoes only card 2.** Card 1 prints `kept`, with exit 0. Should it redo both,
+  or be refused?
+- **Repeating a killed redo can redo twice.** If the kill came after `001-ann.2.ppm` appeared, the
+  repeat gives `001-ann.3.ppm`. Rule 9 allows that, but README.md just says to repeat a killed run.
+- **A name pasted with an invisible character is another person.** `Ann` with a zero-width space, and
+  `Bo` between direction marks, got new numbers and flakes. This goes with `Zoë` above.
+- **A fall that can't serve the list is slow to give up.** Four names with `--fall arid` took nearly
+  four minutes, and each `--continue` spends over a minute on each missed card, on the same tries.
+- **A UTF-16 list with no byte order mark is accepted,** and gives `001-a-n-n.ppm`. One that has the
+  mark is refused.
+
+### Tried, with no fault found
+- **The border:** a scratch build whose grid is over twice as wide saved the same pictures and records,
+  for five falls at eight radii from 1 to 400, and for `wet` and the default at 1,000.
+- **Size:** 10,000 pixels took 9 seconds and 300 MB, and shows the same flake as 1,200. The default
+  fall serves all of 200 names.
+- **Interruptions:** 100 later runs that mix redraws, newcomers, namesakes and missed cards took 266
+  kills, and ended with the same pictures, record and shortfalls. Runs also recover when a limit on
+  file size cuts a portrait or the record short.
+- **Records:** one cut at every length, or with a bit flipped in any byte, is refused and left alone.
+  A folder made by the build from before `--colors` redraws identically.
+- **Folders:** a redo in a copy made of hard links leaves the original alone. A folder that's only
+  moved during a run gives exit 3 and can be continued, and a file of mine that arrives during one stays.
+- **Lists** from a pipe, a link and `/dev/stdin`, and malformed options.
+
+I didn't try dry air against the border above radius 400, a full disk, or a folder that I may not write.
