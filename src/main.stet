@@ -383,17 +383,18 @@ fn run(options: Options) {
 }
 
 fn main() -> u8 {
-  // These are the only calls that change a file.
+  // These are the only calls that change a file. Once the folder is there, none goes by its path.
   claim never uses files except [
     files.read,
     io.make_folders,
-    io.lock,
-    io.sync,
-    io.save,
-    io.save_new,
-    io.stage,
-    io.rename_new,
-    io.remove,
+    io.Folder.open_to_edit,
+    io.Folder.lock,
+    io.Folder.sync,
+    io.Folder.save,
+    io.Folder.save_new,
+    io.Folder.stage,
+    io.Folder.rename_new,
+    io.Folder.remove,
   ]
 
   // Only two of them can replace or remove one, and they're kept for the record and for drafts.

@@ -1,5 +1,7 @@
 // These tests run the real main on a simulated machine.
+import file_details
 import random { Rng }
+import sim
 import tasks
 import server/scenarios {
   CommandResult, check_concurrent, main_host, read_file, read_file_bytes, remove_file, run_command,
@@ -702,6 +704,83 @@ test "a folder agrees with a plain model, over many runs and changes of mine" wi
         write_file("cards/{file}", "mine")
         model.files[file] = copy "mine".bytes
       }
+    }
+  })
+}
+
+// The ways for "cards" to stop leading to a run's folder, and where the folder "theirs" then is.
+table Upheaval | own: Str | other: Str {
+  removed      | "cards"  | "theirs"
+  moved        | "cards"  | "theirs"
+  remade       | "cards"  | "cards"
+  swapped      | "cards"  | "cards"
+  relinked     | "mine"   | "theirs"
+}
+
+fn link(target: Path, at: Path) {
+  main_host().run_function(() => file_details.make_symlink(target, at))
+}
+
+fn Upheaval.happen(self) {
+  main_host().run_function(() => {
+    match self {
+      :removed | :remade => io.remove_tree("cards")
+      :moved | :swapped => io.rename("cards", "mine")
+      :relinked => io.remove("cards")
+    }
+
+    if self is :remade | :swapped { io.rename("theirs", "cards") }
+  })
+
+  if self is :relinked { link("theirs", "cards") }
+}
+
+test "whenever its folder is taken away, a run stops and changes no other" with scenarios {
+  set_time_limit(120s)
+  upheaval = each(Upheaval.all)
+  operation = each(1..=80)
+  with_tool(() => {
+    // The run has a leftover to remove, a portrait to redraw and a flake to give.
+    _ = run_command("-o {upheaval.own} {tiny}", input: "Ann")
+    remove_file("{upheaval.own}/001-ann.ppm")
+    if upheaval is :relinked { link("mine", "cards") }
+    _ = run_command("-o theirs {tiny}", input: "Cy")
+    for name in [upheaval.own, "theirs"] { write_file("{name}/.snowflake-draft-7~", "P6") }
+    (own, theirs) = (files_in(upheaval.own), files_in("theirs"))
+
+    (result, paused) = sim.pause_at_file_operation(
+      operation,
+      1m,
+      () => continue_with("Ann\nBo", tiny),
+      _ => {
+        so_far = files_in(upheaval.own)
+        upheaval.happen()
+        so_far
+      },
+    )
+
+    if operation == 80 { expect paused is none }  // So no operation was left out.
+    so_far = paused else return
+    if so_far == own and result.exit_code != 3 {
+      // It hadn't yet opened its folder, so it goes by whatever has the name now.
+      match upheaval {
+        :removed | :moved => expect result == printed(["001-ann.ppm", "002-bo.ppm"])
+          or result == refusal("\"cards/\": no such file or folder")
+        else => {
+          expect result == printed(["002-ann.ppm", "003-bo.ppm"])
+          expect continue_with("Cy") == printed(["001-cy.ppm, kept"])
+        }
+      }
+
+      return
+    }
+
+    expect files_in(upheaval.other) == theirs
+    if result.exit_code == 0 {
+      // Its work was already done.
+      expect so_far.has("002-bo.ppm") and result == printed(["001-ann.ppm, redrawn", "002-bo.ppm"])
+    } else {
+      expect result.exit_code == 3 and result.stderr.contains("removed or replaced")
     }
   })
 }
