@@ -18,6 +18,7 @@ None.
    would have made. A killed redo has either happened or not.
 10. A run that's refused changes nothing.
 11. My choice of colors never changes who gets which crystal, or who goes without.
+12. A run never changes another folder that takes its own folder's place.
 
 ## Other rules
 - The list is UTF-8, and any of Unicode's line breaks ends a name, including a lone carriage return.

@@ -74,13 +74,19 @@ If a run is killed, repeat it with `--continue`.
 Every run keeps a record in its folder, in the hidden file `.snowflake-record`. So move or copy the
 folder whole. 200 kept cards take a hundredth of a second, and redrawing them all about 45 seconds.
 
+If a run's folder is moved, removed or replaced, or its `--out` link is pointed elsewhere, the run stops
+with exit 3, at the latest when its current card is done. It holds on to the folder that it opened, so
+at no instant can it change the other one, though a card that it was just saving may still land in its
+own. A change before it has opened the folder, or after its last card, goes unnoticed. So does copying
+other files over those in the folder, which is still the same folder.
+
 ## Exit codes
 | Code | Meaning |
 |-|-|
 | 0 | Everyone on the list has a portrait. |
 | 1 | Some cards got no flake, or a redo got no new one. They're named on standard error. |
 | 2 | Nothing was done: a bad option, list or `--redo`, or a folder that isn't empty, has files but no sound record to continue, or is in use by another run. |
-| 3 | A picture, the record or a line couldn't be written, as when a file of yours has a new portrait's name. |
+| 3 | A picture, the record or a line couldn't be written, as when a file of yours has a new portrait's name, or the folder was taken away. |
 
 ## What's proved, and what's tested
 **Proved**

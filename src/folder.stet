@@ -10,12 +10,15 @@ import ./record { Gift, Record }
 const record_name = ".snowflake-record"
 const draft_prefix = ".snowflake-draft-"
 
-pub fn path_of(folder: Path, name: Str) -> Path { "{folder}/{name}" }
+// Every change goes through `files`, which stays with the folder that was opened, whatever `path`
+// comes to lead to.
+pub type Folder { pub readonly path: Path, files: io.Folder, lock: io.Lock }
 
 table Problem    | message: LogLine {
   in_use         | "it's busy, since another run is using it"
   no_record      | "the folder has files but no record"
   damaged_record | "the folder's record is damaged"
+  taken_away     | "the folder was moved, removed or replaced during the run"
 }
 
 pub type Refusal { folder: Text, problem: Problem }
@@ -29,10 +32,19 @@ fn refusal(folder: Path, problem: Problem) -> Refusal {
 }
 
 // Keeps other runs out while the result is held.
-pub fn reserve(folder: Path, may_create: Bool) -> io.Lock {
-  if may_create { io.make_folders(folder) }
-  io.lock("{folder}/", wait: 0s) catch io.Error { reason: :busy, .. } {
-    fail refusal(folder, :in_use)
+pub fn reserve(path: Path, may_create: Bool) -> Folder {
+  if may_create { io.make_folders(path) }
+  files = io.Folder.open_to_edit("{path}/")
+  lock = files.lock(wait: 0s) catch io.Error { reason: :busy, .. } { fail refusal(path, :in_use) }
+  Folder { path, files, lock }
+}
+
+// Fails if the path no longer leads to this folder.
+pub fn Folder.check_in_place(self) {
+  if not (io.stat(@path) is some(named)
+      and @files.stat() is some(opened)
+      and named.is_same_file(opened)) {
+    fail refusal(@path, :taken_away)
   }
 }
 
@@ -48,88 +60,83 @@ fn is_leftover(name: Str) -> Bool {
   is_draft(name) or (name.starts_with(".") and name.ends_with(".saving~"))
 }
 
-pub fn is_empty(folder: Path) -> Bool { io.list_names(folder).all(name => is_leftover(name)) }
+pub fn Folder.is_empty(self) -> Bool { @files.list_names().all(name => is_leftover(name)) }
 
 // Returns none for an empty folder.
-pub fn load_record(folder: Path) -> Record? {
-  if is_empty(folder) { return none }
-  saved = read_record(folder) else fail refusal(folder, :no_record)
-  var found = record.decode(saved) else fail refusal(folder, :damaged_record)
-  if ends_in_a_draft(folder, found) { found.withdraw_last_gift() }
+pub fn Folder.load_record(self) -> Record? {
+  if @is_empty() { return none }
+  saved = @read_record() else fail refusal(@path, :no_record)
+  var found = record.decode(saved) else fail refusal(@path, :damaged_record)
+  if @ends_in_a_draft(found) { found.withdraw_last_gift() }
   found
 }
 
-fn ends_in_a_draft(folder: Path, record: Record) -> Bool {
+fn Folder.ends_in_a_draft(self, record: Record) -> Bool {
   gift = record.gifts.last() else return false
-  draft = io.stat_no_follow(path_of(folder, draft_name(record.gifts.size))) else return false
+  draft = @files.stat(draft_name(record.gifts.size)) else return false
 
   // Some network disks rename in two steps, and a kill between them leaves both names.
-  portrait = io.stat_no_follow(path_of(folder, gift.file_name)) else return true
+  portrait = @files.stat(gift.file_name) else return true
   not portrait.is_same_file(draft)
 }
 
-fn read_record(folder: Path) -> List<u8>? {
-  io.read(path_of(folder, record_name)) catch io.Error { reason: :missing, .. } { return none }
+fn Folder.read_record(self) -> List<u8>? {
+  @files.read(record_name) catch io.Error { reason: :missing, .. } { return none }
 }
 
 // An earlier build may have saved the same record in other bytes.
-fn has_record(folder: Path, current: Record) -> Bool {
-  saved = read_record(folder) else return false
+fn Folder.has_record(self, current: Record) -> Bool {
+  saved = @read_record() else return false
   record.decode(saved)?.encode() == current.encode()
 }
 
 // Call this before a run's first portrait. It only saves a record that has changed.
-pub fn begin_run(folder: Path, record: Record) {
-  claim before io.remove(path, _) {
-    last io.list_names returned names and any name in names {
-      path == path_of(folder, name) and name.starts_with(".snowflake-draft-")
-    }
-  }
+pub fn Folder.begin_run(self, record: Record) {
+  claim before io.Folder.remove(_, name, _) { name.starts_with(".snowflake-draft-") }
 
-  io.sync(folder)  // A run that was stopped may have left a rename that a power cut could undo.
-  if not has_record(folder, record) { save_record(folder, record) }
+  @files.sync()  // A run that was stopped may have left a rename that a power cut could undo.
+  if not @has_record(record) { @save_record(record) }
 
   // This comes second, or a kill would leave a withdrawn flake looking as if it had been given.
-  for name in io.list_names(folder) {
-    if is_draft(name) { io.remove(path_of(folder, name)) }
+  for name in @files.list_names() {
+    if is_draft(name) { @files.remove(name) }
   }
 }
 
-fn save_record(folder: Path, record: Record) {
-  claim if succeeds { io.save returned _ }
-  claim before io.save(path, saved, _) {
-    path == path_of(folder, ".snowflake-record") and saved == record.encode()
+fn Folder.save_record(self, record: Record) {
+  claim if succeeds { io.Folder.save returned _ }
+  claim before io.Folder.save(_, name, saved, _, _) {
+    name == ".snowflake-record" and saved == record.encode()
   }
 
-  io.save(path_of(folder, record_name), record.encode())
+  @files.save(record_name, record.encode())
 }
 
 // Saves a new flake's portrait, and adds the flake to the record.
-pub fn give(folder: Path, edit record: Record, gift: Gift, picture: [u8]) {
+pub fn Folder.give(self, edit record: Record, gift: Gift, picture: [u8]) {
   claim if succeeds { record.gifts == old record.gifts + [gift] }
 
   // A portrait never appears before a record with its flake, and all earlier ones, has been saved.
-  claim before io.rename_new(_, _, _) {
-    last save_record(place, saved) returned _
-      and place == folder
-      and saved.gifts == old record.gifts + [gift]
+  claim before io.Folder.rename_new(_, _, _, _, _) {
+    last Folder.save_record(_, saved) returned _ and saved.gifts == old record.gifts + [gift]
   }
 
-  portrait = path_of(folder, gift.file_name)
-  if io.exists(portrait) { fail io.error(portrait, :exists) }
+  @check_in_place()
+  if @files.exists(gift.file_name) { fail @files.error(gift.file_name, :exists) }
 
   record.add(gift)
-  draft = path_of(folder, draft_name(record.gifts.size))
-  io.stage(portrait, picture, at: draft)
-  save_record(folder, record)
-  io.rename_new(draft, portrait)
+  draft = draft_name(record.gifts.size)
+  @files.stage(gift.file_name, picture, at: draft)
+  @save_record(record)
+  @files.rename_new(draft, gift.file_name)
 }
 
-pub fn has_portrait(folder: Path, gift: Gift) -> Bool {
-  io.stat_no_follow(path_of(folder, gift.file_name)) is some(found) and found.kind is :file | :link
+pub fn Folder.has_portrait(self, gift: Gift) -> Bool {
+  @files.stat(gift.file_name) is some(found) and found.kind is :file | :link
 }
 
 // Saves a portrait again, after it has been removed.
-pub fn restore(folder: Path, gift: Gift, picture: [u8]) {
-  io.save_new(path_of(folder, gift.file_name), picture)
+pub fn Folder.restore(self, gift: Gift, picture: [u8]) {
+  @check_in_place()
+  @files.save_new(gift.file_name, picture)
 }

@@ -5,7 +5,7 @@ import system
 import ./album { MinDifference }
 import ./cards { Card }
 import ./fall { Fall }
-import ./folder
+import ./folder { Folder }
 import ./growth { Ending }
 import ./microscope { Colors }
 import ./outline { Outline, percent_apart }
@@ -81,6 +81,15 @@ type Failure { exit: Exit, message: Text }
 
 fn bad_input(message: Str) -> Failure { Failure { exit: :bad_input, message } }
 
+fn unfinished(reason: Str) -> Failure {
+  Failure { exit: :unfinished, message: "stopped before the work was done: {reason}" }
+}
+
+// If a folder has been taken away, that's the reason to give for whatever else has failed in it.
+fn check_in_place(out: Folder) {
+  out.check_in_place() catch e { fail unfinished("{e}") }
+}
+
 fn read_cards(list: Path?) -> List<Card> {
   bytes = io.reader_or_stdin(list).read_all() catch e { fail bad_input("{e}") }
   found = cards.from_list(bytes.utf8() else fail bad_input("the list isn't UTF-8 text"))
@@ -93,10 +102,9 @@ fn read_fall(stages: Text?) -> Fall? {
 }
 
 // Returns none for a first run.
-fn read_record(options: Options) -> Record? {
-  out = options.out.path()
-  if options.continues { return folder.load_record(out) }
-  if not folder.is_empty(out) { fail io.error(out, :not_empty) }
+fn read_record(out: Folder, continues: Bool) -> Record? {
+  if continues { return out.load_record() }
+  if not out.is_empty() { fail io.error(out.path, :not_empty) }
   none
 }
 
@@ -113,32 +121,38 @@ fn gift_to_keep(record: Record, card: Card, redo: Int?) -> Gift? {
   if redo == card.number { none } else { record.latest_gift(card) }
 }
 
-fn keep_portrait(out: Path, gift: Gift, pixels: Pixels) {
+fn keep_portrait(out: Folder, gift: Gift, pixels: Pixels) {
   // What's redrawn is the recorded try of the recorded order, whatever this run's order is.
-  claim before io.save_new(path, bytes, _) {
-    path == folder.path_of(out, gift.file_name)
+  claim before io.Folder.save_new(_, name, bytes, _, _) {
+    name == gift.file_name
       and gift.order.flake_of(gift.card, gift.attempt) is some(flake)
       and bytes == portrait.ppm(flake.crystal, flake.lamp, pixels)
   }
 
   claim if succeeds {
-    folder.has_portrait(out, gift) returned true or io.save_new returned _
+    Folder.has_portrait(_, gift) returned true or io.Folder.save_new returned _
   }
 
-  if folder.has_portrait(out, gift) { return io.write_stdout("{gift.file_name}, kept\n") }
+  if out.has_portrait(gift) { return io.write_stdout("{gift.file_name}, kept\n") }
 
   flake =
     gift.order.flake_of(gift.card, gift.attempt) else panic("a gift is one of its order's tries")
-  folder.restore(out, gift, portrait.ppm(flake.crystal, flake.lamp, pixels))
+  out.restore(gift, portrait.ppm(flake.crystal, flake.lamp, pixels))
   io.write_stdout("{gift.file_name}, redrawn\n")
 }
 
-fn save_portrait(out: Path, settings: Settings, edit record: Record, card: Card, flake: Flake) {
+fn save_portrait(out: Folder, settings: Settings, edit record: Record, card: Card, flake: Flake) {
   // It saves one file, under this card's name, with the picture of this flake's crystal.
-  claim if succeeds { io.rename_new returned _ and io.rename_new.calls.size == 1 }
-  claim before io.rename_new(draft, path, _) { last io.stage(path, _, draft, _) returned _ }
-  claim before io.stage(path, bytes, _, _) {
-    path == folder.path_of(out, (old record).next_file_name(card))
+  claim if succeeds {
+    io.Folder.rename_new returned _ and io.Folder.rename_new.calls.size == 1
+  }
+
+  claim before io.Folder.rename_new(_, draft, name, _, _) {
+    last io.Folder.stage(path: name, at: draft) returned _
+  }
+
+  claim before io.Folder.stage(_, name, bytes, _, _, _, _) {
+    name == (old record).next_file_name(card)
       and bytes == portrait.ppm(flake.crystal, flake.lamp, settings.pixels)
   }
 
@@ -161,7 +175,7 @@ fn save_portrait(out: Path, settings: Settings, edit record: Record, card: Card,
     outline: flake.outline,
   }
 
-  folder.give(out, edit record, gift, portrait.ppm(flake.crystal, flake.lamp, settings.pixels))
+  out.give(edit record, gift, portrait.ppm(flake.crystal, flake.lamp, settings.pixels))
   io.write_stdout(
     "{gift.file_name}{remarks(flake.attempt, flake.crystal.radius(), flake.ending)}\n"
   )
@@ -208,7 +222,13 @@ spec fn is_like_a_given_flake(earlier: [Gift], order: Order, card: Card, attempt
 }
 
 // Returns the number of cards that needed a flake and got none.
-fn make_cards(out: Path, settings: Settings, edit record: Record, list: [Card], redo: Int?) -> Int {
+fn make_cards(
+  out: Folder,
+  settings: Settings,
+  edit record: Record,
+  list: [Card],
+  redo: Int?,
+) -> Int {
   // Every card is kept, saved or reported, and the count of the reported is right.
   claim if succeeds {
     keep_portrait never failed
@@ -220,12 +240,12 @@ fn make_cards(out: Path, settings: Settings, edit record: Record, list: [Card], 
 
   // They go in the list's order, so none is settled twice, and each gets a flake of its own.
   claim before keep_portrait(place, gift, pixels) {
-    list.get(cards_settled()) == gift.card and place == out and pixels == settings.pixels
+    list.get(cards_settled()) == gift.card and place.path == out.path and pixels == settings.pixels
   }
 
   claim before save_portrait(place, asked, _, card, flake) {
     list.get(cards_settled()) == card
-      and place == out
+      and place.path == out.path
       and asked == settings
       and identical(some(flake), settings.order.flake_of(card, flake.attempt))
   }
@@ -278,7 +298,7 @@ fn make_cards(out: Path, settings: Settings, edit record: Record, list: [Card], 
     }
   }
 
-  folder.begin_run(out, record)
+  out.begin_run(record)
   waiting = list.filter(card => gift_to_keep(record, card, redo) is none)
   var snowfall = Snowfall.new(settings.order, waiting, record.gifts.map(gift => gift.outline))
   var missed = 0
@@ -320,6 +340,8 @@ fn make_cards(out: Path, settings: Settings, edit record: Record, list: [Card], 
       report_miss(card)
       missed += 1
     }
+
+    out.check_in_place()
   }
 
   missed
@@ -330,9 +352,9 @@ fn run(options: Options) {
 
   // The cards are made once, for the whole list, as the options ask.
   claim make_cards.calls.size <= 1
-  claim before make_cards(path, asked, record, list, redo) {
+  claim before make_cards(out, asked, record, list, redo) {
     first = record.first_run.order
-    path == options.out.path()
+    out.path == options.out.path()
       and redo == options.redo
       and asked.pixels == (options.pixels else record.first_run.pixels)
       and asked.order.fall
@@ -361,16 +383,23 @@ fn run(options: Options) {
 
   stages = read_fall(options.fall)
   listed = read_cards(options.list?.path())
-  out = options.out.path()
-  _lock = folder.reserve(out, may_create: options.redo is none) catch e { fail bad_input("{e}") }
-  found = read_record(options) catch e { fail bad_input("{e}") }
+  out = folder.reserve(options.out.path(), may_create: options.redo is none) catch e {
+    fail bad_input("{e}")
+  }
+
+  found = read_record(out, options.continues) catch e {
+    check_in_place(out)
+    fail bad_input("{e}")
+  }
+
   var record = found else Record.new(options.settings(stages, default_settings))
   settings = options.settings(stages, record.first_run)
   list = record.enroll(listed)
   if options.redo is some(number) { check_redo(record, list, number) }
 
   missed = make_cards(out, settings, edit record, list, options.redo) catch e {
-    fail Failure { exit: :unfinished, message: "stopped before the work was done: {e}" }
+    check_in_place(out)
+    fail unfinished("{e}")
   }
 
   if missed > 0 {
@@ -397,13 +426,16 @@ fn main() -> u8 {
     io.Folder.remove,
   ]
 
+  // The folder is only opened once, so they all change the same one.
+  claim io.Folder.open_to_edit.calls.size <= 1
+
   // Only two of them can replace or remove one, and they're kept for the record and for drafts.
-  claim never uses io.save except [folder.save_record]
-  claim never uses io.remove except [folder.begin_run]
+  claim never uses io.Folder.save except [Folder.save_record]
+  claim never uses io.Folder.remove except [Folder.begin_run]
 
   // No picture is saved by a way that the claims above don't cover.
-  claim never uses io.rename_new except [save_portrait]
-  claim never uses io.save_new except [keep_portrait]
+  claim never uses io.Folder.rename_new except [save_portrait]
+  claim never uses io.Folder.save_new except [keep_portrait]
   claim never uses save_portrait except [make_cards]
   claim never uses keep_portrait except [make_cards]
   claim never uses make_cards except [run]
