@@ -784,3 +784,13 @@ test "whenever its folder is taken away, a run stops and changes no other" with 
     }
   })
 }
+
+test "a backup that still has a killed run's draft knows the flake that came later" with scenarios {
+  (options, file, draft) = each(("--redo 2", "002-bo.2.ppm", 3), ("", "002-bo.ppm", 2))
+  with_tool(() => {
+    _ = continue_with(if options == "" { "Ann" } else { "Ann\nBo" }, small)
+    expect continue_with("Ann\nBo", options).exit_code == 0
+    write_file("cards/.snowflake-draft-{draft}~", files_in("cards")[file])
+    expect continue_with("Ann\nBo") == printed(["001-ann.ppm, kept", "{file}, kept"])
+  })
+}
