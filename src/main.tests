@@ -794,3 +794,98 @@ test "a backup that still has a killed run's draft knows the flake that came lat
     expect continue_with("Ann\nBo") == printed(["001-ann.ppm, kept", "{file}, kept"])
   })
 }
+
+type Files = Map<Text, List<u8>>
+
+// Copies the files over those in "cards", as `cp -r` does.
+fn copy_in(files: Files) {
+  for name, contents in files { write_file("cards/{name}", contents) }
+}
+
+fn reset_to(files: Files) {
+  for name, _ in files_in("cards") { remove_file("cards/{name}") }
+  copy_in(files)
+}
+
+// What a run for Ann leaves of `start` if it's killed at each point in turn, and last if it isn't.
+fn states_after_kills(start: Files, options: Str) -> List<Files> {
+  var states = List<Files>(), operation = 1
+  loop {
+    reset_to(start)
+    (_, paused) = sim.pause_at_file_operation(
+      operation,
+      1m,
+      () => continue_with("Ann", options),
+      _ => files_in("cards"),
+    )
+
+    states.push(paused else files_in("cards"))
+    if paused is none { break }
+    operation += 1
+  }
+
+  // Most operations change nothing, but a leftover's name can differ from run to run.
+  states.dedup_by(files => files.map((name, contents) => (name.ends_with(".ppm"), contents.size)))
+  states
+}
+
+// What I do to a portrait, and what a later run should say of it.
+table Fate  | remark: Str {
+  untouched | "kept"
+  retouched | "kept"
+  removed   | "redrawn"
+}
+
+fn Fate.befall(self, file: Str) {
+  match self {
+    :untouched => {}
+    :retouched => write_file("cards/{file}", "retouched")
+    :removed => remove_file("cards/{file}")
+  }
+}
+
+test "wherever a run and its repeat are killed, a backup of both knows what was given"
+    with scenarios {
+  set_time_limit(120s)
+  options = each(tiny, "--redo 1 --tries 20")
+  with_tool(() => {
+    if options != tiny { _ = continue_with("Ann", tiny) }
+    for backup in states_after_kills(files_in("cards"), options) {
+      for original in states_after_kills(backup, options) {
+        latest =
+          ["001-ann.ppm", "001-ann.2.ppm", "001-ann.3.ppm"].last_where(file => original.has(file))
+        for fate in Fate.all {
+          reset_to(backup)
+          copy_in(original)
+          if latest is some(file) {
+            fate.befall(file)
+            expect continue_with("Ann", tiny) == printed(["{file}, {fate.remark}"])
+          } else {
+            expect continue_with("Ann", tiny) == printed(["001-ann.ppm"])
+          }
+        }
+      }
+    }
+  })
+}
+
+test "a backup that was begun during a run, and finished after it, knows what was given"
+    with scenarios {
+  operation = each(1..=60)
+  fate = each(Fate.all)
+  with_tool(() => {
+    (_, paused) = sim.pause_at_file_operation(
+      operation,
+      1m,
+      () => continue_with("Ann", tiny),
+      _ => files_in("cards"),
+    )
+
+    if operation == 60 { expect paused is none }  // So no operation was left out.
+    original = files_in("cards")
+    reset_to(paused else return)
+    copy_in(original)
+    fate.befall("001-ann.ppm")
+    expect continue_with("Ann") == printed(["001-ann.ppm, {fate.remark}"])
+  })
+}
