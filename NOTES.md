@@ -19,6 +19,8 @@ None.
 10. A run that's refused changes nothing.
 11. My choice of colors never changes who gets which crystal, or who goes without.
 12. A run never changes another folder that takes its own folder's place.
+13. A flake that was given is never forgotten, in its folder or a whole copy of it. README.md gives
+    the cases that the files can't settle.
 
 ## Other rules
 - The list is UTF-8, and any of Unicode's line breaks ends a name, including a lone carriage return.
@@ -57,4 +59,4 @@ None.
 - A link in a given portrait's place counts as that portrait, and isn't followed. A folder in its
   place stops the run with exit 3.
 - The program's leftovers are hidden files named `.….saving~` or `.snowflake-draft-N~`. A folder that
-  has nothing else counts as empty.
+  has nothing else counts as empty. A draft's N is random.

@@ -61,7 +61,8 @@ see a first run's cards in another color, repeat it in a new folder with another
 
 Give `--continue` your whole list as it now stands. People are recognized by their exact names, and
 keep their numbers. Options default to the first run's, and any that you give apply to this run alone.
-If a run is killed, repeat it with `--continue`.
+If a run is killed, repeat it with `--continue`. Repeating a killed redo may redo the card again, so
+first run `--continue` without `--redo`, and see which portrait it names.
 
 | A card that | Gets | And prints |
 |-|-|-|
@@ -73,6 +74,16 @@ If a run is killed, repeat it with `--continue`.
 
 Every run keeps a record in its folder, in the hidden file `.snowflake-record`. So move or copy the
 folder whole. 200 kept cards take a hundredth of a second, and redrawing them all about 45 seconds.
+
+A backup that you copy the folder over again answers as the original does, whatever a killed run left
+in it. There are two cases where the files can't settle whether the folder's last flake was given:
+- **The record is from a version before this rule,** and that flake's `.snowflake-draft-N~` is there.
+  The flake then counts if anything has its portrait's name, even a file of yours, and is forgotten if
+  you've removed the portrait.
+- **A run was killed just after a portrait appeared, and that very run's draft is still there.** That
+  takes a copy made while it was saving, or a network disk that renames in two steps. The flake then
+  counts only if its portrait is untouched. Continue the original before you change that portrait, and
+  copy it again.
 
 If a run's folder is moved, removed or replaced, or its `--out` link is pointed elsewhere, the run stops
 with exit 3, at the latest when its current card is done. It holds on to the folder that it opened, so
@@ -114,8 +125,7 @@ other files over those in the folder, which is still the same folder.
 
 Those rules rely on three jobs that are only tested:
 - **Remembering between runs.** The proofs cover one run. They don't say that the next one reads back
-  the same people, options and flakes. In one known case it doesn't: a copy of a folder that still has
-  a killed run's leftover can forget its last flake (see REVIEWS.md).
+  the same people, options and flakes.
 - **Drawing and tracing:** that a picture shows its crystal and colors, and that the traced outline is
   the one in the picture.
 - **Names and files:** making a card of each name on the list, spelling its file's name, and telling

@@ -4,6 +4,9 @@
 // a hidden draft, then the record is saved, and then the draft is renamed. That rename gives the
 // flake: the record's last entry doesn't count while its draft is still there. The portrait's own
 // name couldn't tell us that, since the card maker may remove, edit or create a file of that name.
+//
+// A backup keeps drafts that the original has since lost. So each draft has a random number, which
+// the record names, and the record is saved again after the rename to say that no draft matters.
 import io
 import ./record { Gift, Record }
 
@@ -48,8 +51,7 @@ pub fn Folder.check_in_place(self) {
   }
 }
 
-// `serial` counts the folder's flakes, from 1.
-fn draft_name(serial: Int) -> Text { "{draft_prefix}{serial}~" }
+fn draft_name(number: Int) -> Text { "{draft_prefix}{number}~" }
 
 fn is_draft(name: Str) -> Bool {
   name.strip_prefix(draft_prefix)?.strip_suffix("~")?.to_u64() is not none
@@ -68,26 +70,43 @@ pub fn Folder.load_record(self) -> Record? {
   saved = @read_record() else fail refusal(@path, :no_record)
   var found = record.decode(saved) else fail refusal(@path, :damaged_record)
   if @ends_in_a_draft(found) { found.withdraw_last_gift() }
+  found.settle()
   found
 }
 
 fn Folder.ends_in_a_draft(self, record: Record) -> Bool {
   gift = record.gifts.last() else return false
-  draft = @files.stat(draft_name(record.gifts.size)) else return false
+  match record.delivery {
+    :settled => false
 
-  // Some network disks rename in two steps, and a kill between them leaves both names.
-  portrait = @files.stat(gift.file_name) else return true
-  not portrait.is_same_file(draft)
+    // Both names are there if the folder was copied on either side of the rename, or if a network
+    // disk renamed in two steps and was stopped between them.
+    :drafted(number) =>
+      @files.exists(draft_name(number)) and not @are_alike(draft_name(number), gift.file_name)
+
+    // Earlier builds numbered a draft by its flake, so this one may be a backup's leftover.
+    :unrecorded => @files.exists(draft_name(record.gifts.size)) and not @files.exists(gift.file_name)
+  }
+}
+
+fn Folder.are_alike(self, draft: Str, portrait: Str) -> Bool {
+  picture = @files.read(draft)
+  @files.stat(portrait) is some(found)
+    and found.kind is :file
+    and found.size == picture.size
+    and @files.read(portrait) == picture
 }
 
 fn Folder.read_record(self) -> List<u8>? {
   @files.read(record_name) catch io.Error { reason: :missing, .. } { return none }
 }
 
-// An earlier build may have saved the same record in other bytes.
+// An earlier build may have saved the same record in other bytes, and without its delivery.
 fn Folder.has_record(self, current: Record) -> Bool {
   saved = @read_record() else return false
-  record.decode(saved)?.encode() == current.encode()
+  var found = record.decode(saved) else return false
+  if found.delivery is :unrecorded { found.settle() }
+  found.encode() == current.encode()
 }
 
 // Call this before a run's first portrait. It only saves a record that has changed.
@@ -124,11 +143,14 @@ pub fn Folder.give(self, edit record: Record, gift: Gift, picture: [u8]) {
   @check_in_place()
   if @files.exists(gift.file_name) { fail @files.error(gift.file_name, :exists) }
 
-  record.add(gift)
-  draft = draft_name(record.gifts.size)
+  number = Random.below(Int.max_value())
+  draft = draft_name(number)
+  record.add(gift, number)
   @files.stage(gift.file_name, picture, at: draft)
   @save_record(record)
   @files.rename_new(draft, gift.file_name)
+  record.settle()
+  @save_record(record)
 }
 
 pub fn Folder.has_portrait(self, gift: Gift) -> Bool {

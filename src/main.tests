@@ -414,11 +414,23 @@ test "wherever a run is stopped, a retouched portrait is told from a file of min
   })
 }
 
+// Leaves what a kill just before Ann's portrait appears does, and returns her draft's contents.
+fn kill_before_rename() -> List<u8> {
+  _ = continue_with("Ann", tiny)
+  files = files_in("cards")
+  var saved = record.decode(files[".snowflake-record"]) else panic("the record is sound")
+  gift = copy saved.gifts[0]
+  saved.withdraw_last_gift()
+  saved.add(gift, draft: 1)
+  write_file(record_file, saved.encode())
+  write_file("cards/.snowflake-draft-1~", files["001-ann.ppm"])
+  remove_file("cards/001-ann.ppm")
+  files["001-ann.ppm"]
+}
+
 test "wherever the run after a kill is stopped, a draft isn't counted as given" with scenarios {
   with_tool(() => {
-    // This is what a kill just before the rename leaves, and then a file of mine.
-    _ = continue_with("Ann", tiny)
-    write_file("cards/.snowflake-draft-1~", files_in("cards")["001-ann.ppm"])
+    _ = kill_before_rename()
     write_file("cards/001-ann.ppm", "mine")
     _ = simulate(() => continue_with("Ann"))
     expect continue_with("Ann").exit_code == 3
@@ -871,7 +883,7 @@ test "wherever a run and its repeat are killed, a backup of both knows what was 
 
 test "a backup that was begun during a run, and finished after it, knows what was given"
     with scenarios {
-  operation = each(1..=60)
+  operation = each(1..=80)
   fate = each(Fate.all)
   with_tool(() => {
     (_, paused) = sim.pause_at_file_operation(
@@ -881,11 +893,28 @@ test "a backup that was begun during a run, and finished after it, knows what wa
       _ => files_in("cards"),
     )
 
-    if operation == 60 { expect paused is none }  // So no operation was left out.
+    if operation == 80 { expect paused is none }  // So no operation was left out.
     original = files_in("cards")
     reset_to(paused else return)
     copy_in(original)
     fate.befall("001-ann.ppm")
     expect continue_with("Ann") == printed(["001-ann.ppm, {fate.remark}"])
+  })
+}
+
+test "a copy that has both names of a half-renamed draft knows its flake" with scenarios {
+  with_tool(() => {
+    write_file("cards/001-ann.ppm", kill_before_rename())
+    expect continue_with("Ann") == printed(["001-ann.ppm, kept"])
+  })
+}
+
+test "beside an earlier build's draft, a flake counts if its portrait is there" with scenarios {
+  (has_portrait, line) = each((true, "001-ann.ppm, kept"), (false, "001-ann.ppm"))
+  with_tool(() => {
+    write_file(record_file, record_before_colors)
+    write_file("cards/.snowflake-draft-1~", "P6")
+    if has_portrait { write_file("cards/001-ann.ppm", "retouched") }
+    expect continue_with("Ann") == printed([line])
   })
 }

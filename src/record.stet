@@ -15,10 +15,17 @@ pub data Settings { order: Order, pixels: Pixels }
 pub data Gift { card: Card, file_name: Text, order: Order, attempt: Int, outline: Outline }
   where 1 <= attempt <= order.tries
 
+// Whether the last gift's portrait is known to have appeared.
+pub type Delivery =
+  | settled       // It has, or there's no gift.
+  | drafted(Int)  // It was about to, by the renaming of the draft with this number.
+  | unrecorded    // The record is from a build that didn't say.
+
 pub type Record {
   pub readonly first_run: Settings,
   pub readonly people: Set<(Text, Int)>,  // each card's name and namesakes, in order of number
   pub readonly gifts: List<Gift>,         // oldest first
+  pub readonly delivery: Delivery = :unrecorded,
 }
   // Nobody's number ever changes, and nor do the first run's options.
   claim every method {
@@ -29,7 +36,7 @@ pub type Record {
 Record is Bytes { is_saved = true }
 
 pub fn Record.new(take first_run: Settings) -> Record {
-  Record { first_run, people: Set(), gifts: [] }
+  Record { first_run, people: Set(), gifts: [], delivery: :settled }
 }
 
 // Whether `card` is the listed person's, with the number that the record has for them.
@@ -67,7 +74,12 @@ pub fn Record.next_file_name(self, card: Card) -> Text {
   card.file_name(@gifts.count(gift => gift.card == card) + 1)
 }
 
-pub fn Record.add(edit self, take gift: Gift) { @gifts.push(gift) }
+pub fn Record.add(edit self, take gift: Gift, draft: Int) {
+  @gifts.push(gift)
+  @delivery = :drafted(draft)
+}
+
+pub fn Record.settle(edit self) { @delivery = :settled }
 
 // This is only for a flake whose run stopped before its portrait appeared.
 pub fn Record.withdraw_last_gift(edit self) { _ = @gifts.pop() }

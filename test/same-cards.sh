@@ -24,4 +24,4 @@ END
 
 # If the record's bytes change, check that older folders still open, and that their outlines can
 # still be compared with new ones.
-test "$(cksum < stars/.snowflake-record)" = '1857478328 7717'
+test "$(cksum < stars/.snowflake-record)" = '1690423922 7722'
