@@ -85,7 +85,8 @@ fn Folder.ends_in_a_draft(self, record: Record) -> Bool {
       @files.exists(draft_name(number)) and not @are_alike(draft_name(number), gift.file_name)
 
     // Earlier builds numbered a draft by its flake, so this one may be a backup's leftover.
-    :unrecorded => @files.exists(draft_name(record.gifts.size)) and not @files.exists(gift.file_name)
+    :unrecorded =>
+      @files.exists(draft_name(record.gifts.size)) and not @files.exists(gift.file_name)
   }
 }
 

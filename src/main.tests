@@ -601,8 +601,11 @@ type Model {
 }
 
 fn model_file(number: Int, name: Str, edition: Int) -> Text {
-  "00{number}-{name}{if edition > 1 { ".{edition}" } else { "" }}.ppm"
+  "{number.zero_pad(3)}-{model_look(name)}{if edition > 1 { ".{edition}" } else { "" }}.ppm"
 }
+
+// The model's names may end in a zero-width space.
+fn model_look(name: Str) -> Str { name.trim_suffix("\u{200b}") }
 
 // Tries are judged as if no colors had been chosen.
 fn Model.earliest_try(self, order: Order, card: Card) -> Flake? {
@@ -624,11 +627,17 @@ fn Model.earliest_try(self, order: Order, card: Card) -> Flake? {
 // Returns the exit code and the output.
 fn Model.run(edit self, names: [Text], settings: Settings, redo: Int?) -> (Int, Text) {
   var people = copy @people, list = List<Card>()
-  for at, name in names {
-    namesakes = names[..at].count(other => other == name)
-    people.push_unique((name, namesakes))
-    place = people.find((name, namesakes)) else panic("they were just added")
-    list.push(Card { number: place + 1, name, namesakes })
+  listed = List.filled_by(
+    names.size,
+    at => (copy names[at], names[..at].count(other => other == names[at])),
+  )
+  var free = @people.filter(person => not listed.has(person))
+  for line in listed {
+    alike = free.find_where(other => model_look(other.0) == model_look(line.0))
+    person = if not @people.has(line) and alike is some(at) { free.remove(at) } else { copy line }
+    people.push_unique(person)
+    place = people.find(person) else panic("they were just added")
+    list.push(Card { number: place + 1, name: person.0, namesakes: person.1 })
   }
 
   if redo is some(number)
@@ -673,6 +682,7 @@ test "a folder agrees with a plain model, over many runs and changes of mine" wi
   history = each(0..10)
   with_tool(() => {
     var rng = random.new(history), color_rng = random.new(100 + history), model = Model {}
+    var spelling_rng = random.new(200 + history)
     first_colors = Colors.all[history % Colors.all.size]
     order = Order {
       fall: fall.parse("wet"),
@@ -701,7 +711,10 @@ test "a folder agrees with a plain model, over many runs and changes of mine" wi
       }
 
       redo = maybe_option(edit rng, edit options, "redo", 3)
-      names: List<Text> = List.filled_by(1 + rng.below(3), _ => ["ann", "bo", "cy"][rng.below(3)])
+      names = List.filled_by(1 + rng.below(3), _ => {
+        "{["ann", "bo", "cy"][rng.below(3)]}{if spelling_rng.chance(0.3) { "\u{200b}" } else { "" }}"
+      })
+
       result = continue_with(names.join("\n"), options)
       expect (result.exit_code, result.stdout) == model.run(names, settings, redo)
       expect portraits_in("cards") == model.files
