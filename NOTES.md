@@ -21,12 +21,18 @@ None.
 12. A run never changes another folder that takes its own folder's place.
 13. A flake that was given is never forgotten, in its folder or a whole copy of it. README.md gives
     the cases that the files can't settle.
+14. Repeating a list gives everyone the same number, and no two lines share a card.
 
 ## Other rules
 - The list is UTF-8, and any of Unicode's line breaks ends a name, including a lone carriage return.
 - A line of only spaces and invisible characters is skipped, and a list with no names is refused.
 - Control characters in a reported name are written as escapes, such as `\x1b`.
 - A name that's listed twice gets two different flakes.
+- An exact match is of the name and its count: the second `Ann` listed is the folder's second `Ann`.
+  A newcomer is counted among the lines with their exact spelling, even those that went to someone
+  whose name only looks the same (rule 14).
+- Once two spellings have been on one list and got two numbers, each goes to its own from then on.
+- "How accents are composed" means Unicode's canonical equivalence.
 - A flake comes from the seed and the name. Between two first runs, adding names at the end changes
   no earlier card. Any other edit changes someone else's flake only if it changes which of their tries
   is accepted first, or how many people of the same name come before them.

@@ -59,7 +59,7 @@ see a first run's cards in another color, repeat it in a new folder with another
     tmp/snowflake tmp/list.txt --out tmp/cards --continue
     tmp/snowflake tmp/list.txt --out tmp/cards --continue --redo 2
 
-Give `--continue` your whole list as it now stands. People are recognized by their exact names, and
+Give `--continue` your whole list as it now stands. People are recognized by their names, and
 keep their numbers. Options default to the first run's, and any that you give apply to this run alone.
 If a run is killed, repeat it with `--continue`. Repeating a killed redo may redo the card again, so
 first run `--continue` without `--redo`, and see which portrait it names.
@@ -71,6 +71,15 @@ first run `--continue` without `--redo`, and see which portrait it names.
 | is new, or was missed earlier | a flake unlike any that the folder has ever given | `004-cy.ppm` |
 | is named by `--redo` | another such flake, beside its old files | `002-bo-li.2.ppm, on try 2` |
 | is no longer listed | nothing, though its flake still counts | no line |
+
+Exact names are matched first. Each line that's left, in the list's order, goes to the lowest-numbered
+person from an earlier run who has no line yet, and whose name looks the same. They keep the folder's
+spelling. Any other line is a newcomer, so a first run gives each spelling its own card.
+
+Names look the same only if they differ in nothing but invisible characters (Unicode's default
+ignorable ones, such as a byte order mark, a zero-width space or a direction mark), spaces at either
+end, or how accents are composed. `Zoe` isn't `Zoë`, `ann` isn't `Ann`, and a letter from another
+alphabet is another letter.
 
 Every run keeps a record in its folder, in the hidden file `.snowflake-record`. So move or copy the
 folder whole. 200 kept cards take a hundredth of a second, and redrawing them all about 45 seconds.

@@ -26,6 +26,17 @@ pub fn from_list(list: Str) -> List<Card> {
   cards
 }
 
+// Two names look the same if this is equal. The invisible characters go first, since one can hide a
+// space at the end, or part an accent from its letter.
+pub fn look_of(name: Str) -> Text {
+  var visible = ""
+  for c in name.chars {
+    if not unicode.is_default_ignorable(c) { visible.push_char(c) }
+  }
+
+  unicode.nfd(unicode.trim(visible))
+}
+
 // It goes by the name and not the number, so that a change to the list leaves other cards alone.
 pub fn Card.seed(self, list_seed: Int) -> u64 { fnv.hash_64("{list_seed} {@namesakes} {@name}") }
 

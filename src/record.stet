@@ -1,7 +1,7 @@
 // What a folder remembers from one run to the next.
 import bytes { Bytes }
 import crc
-import ./cards { Card }
+import ./cards { Card, look_of }
 import ./outline { Outline }
 import ./snowfall { Order }
 
@@ -39,25 +39,47 @@ pub fn Record.new(take first_run: Settings) -> Record {
   Record { first_run, people: Set(), gifts: [], delivery: :settled }
 }
 
-// Whether `card` is the listed person's, with the number that the record has for them.
+fn person_of(card: Card) -> (Text, Int) { (copy card.name, card.namesakes) }
+
+// Whether `card` has a name that looks like the listed one, and the record's number for that name.
 pub spec fn is_enrolled(record: Record, listed: Card, card: Card) -> Bool {
-  card.name == listed.name
-    and card.namesakes == listed.namesakes
+  look_of(card.name) == look_of(listed.name)
     and record.people.position((card.name, card.namesakes)) is some(place)
     and card.number == place + 1
 }
 
-// Returns the list's cards with this folder's numbers. Newcomers get the next ones.
+// The people whom no line names exactly, by how their names look. The lowest numbers come last.
+fn Record.absent_from(self, list: [Card]) -> Map<Text, List<(Text, Int)>> {
+  listed = Set.of(list.map(person_of))
+  var absent = Map<Text, List<(Text, Int)>>()
+  for person in reverse @people.keys() {
+    if not listed.has(person) { absent.get_or_insert(look_of(person.0), []).push(person) }
+  }
+
+  absent
+}
+
+// Returns the list's cards with this folder's numbers and spellings. A line that names nobody
+// exactly goes to an absent person whose name looks the same, or else gets the next number.
 pub fn Record.enroll(edit self, list: [Card]) -> List<Card> {
   claim result.size == list.size and @gifts == old @gifts
   claim every at, card in result { is_enrolled(self, list[at], card) }
 
-  var numbered = List<Card>()
+  // Someone who is named exactly is never taken for anyone else.
+  claim every at, card in result {
+    if (old @people).has(person_of(list[at])) { person_of(card) == person_of(list[at]) }
+  }
+
+  var absent = @absent_from(list), numbered = List<Card>()
   for card in list {
-    person = (copy card.name, card.namesakes)
+    var person = person_of(card)
+    if not @people.has(person) and edit absent.get(look_of(card.name)) is some(alike) {
+      person = alike.pop() else person
+    }
+
     place = @people.position(person) else @people.size
     @people.add(person)
-    numbered.push(Card { ..card, number: place + 1 })
+    numbered.push(Card { number: place + 1, name: person.0, namesakes: person.1 })
   }
 
   numbered
