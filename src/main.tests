@@ -931,3 +931,23 @@ test "beside an earlier build's draft, a flake counts if its portrait is there" 
     expect continue_with("Ann") == printed([line])
   })
 }
+
+test "an empty portrait is reported and left alone, and removing it allows a redraw"
+    with scenarios {
+  with_tool(() => {
+    _ = continue_with("Ann\nBo", small)
+    write_file("cards/001-ann.ppm", "")
+    expect continue_with("Ann\nBo\nEve") == CommandResult {
+      exit_code: 1,
+      stdout: "002-bo.ppm, kept\n003-eve.ppm\n",
+      stderr: "{no_picture_for_ann}snowflake: 1 of 3 cards had no picture\n",
+    }
+
+    expect read_file("cards/001-ann.ppm") == ""
+    remove_file("cards/001-ann.ppm")
+    expect continue_with("Ann") == printed(["001-ann.ppm, redrawn"])
+  })
+}
+
+const no_picture_for_ann = "no picture for card 1, Ann: 001-ann.ppm is empty, or a link that leads "
+  + "to no picture; removing it allows a redraw\n"
