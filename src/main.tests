@@ -651,6 +651,11 @@ fn Model.run(edit self, names: [Text], settings: Settings, redo: Int?) -> (Int, 
     had = copy @flakes.get(card.number) else []
     if redo != card.number and had.last() is some(flake) {
       file = model_file(card.number, card.name, had.size)
+      if @files.get(file) is some([]) {
+        code = 1
+        continue
+      }
+
       output.add(if @files.has(file) { "{file}, kept\n" } else { "{file}, redrawn\n" })
       if not @files.has(file) {
         @files[file] = portrait.ppm(flake.crystal, flake.lamp, settings.pixels)
@@ -682,7 +687,7 @@ test "a folder agrees with a plain model, over many runs and changes of mine" wi
   history = each(0..10)
   with_tool(() => {
     var rng = random.new(history), color_rng = random.new(100 + history), model = Model {}
-    var spelling_rng = random.new(200 + history)
+    var slip_rng = random.new(200 + history)
     first_colors = Colors.all[history % Colors.all.size]
     order = Order {
       fall: fall.parse("wet"),
@@ -712,7 +717,7 @@ test "a folder agrees with a plain model, over many runs and changes of mine" wi
 
       redo = maybe_option(edit rng, edit options, "redo", 3)
       names = List.filled_by(1 + rng.below(3), _ => {
-        "{["ann", "bo", "cy"][rng.below(3)]}{if spelling_rng.chance(0.3) { "\u{200b}" } else { "" }}"
+        "{["ann", "bo", "cy"][rng.below(3)]}{if slip_rng.chance(0.3) { "\u{200b}" } else { "" }}"
       })
 
       result = continue_with(names.join("\n"), options)
@@ -726,8 +731,9 @@ test "a folder agrees with a plain model, over many runs and changes of mine" wi
         remove_file("cards/{file}")
         model.files.swap_remove(file)
       } else {
-        write_file("cards/{file}", "mine")
-        model.files[file] = copy "mine".bytes
+        contents = if slip_rng.chance(0.5) { "mine" } else { "" }
+        write_file("cards/{file}", contents)
+        model.files[file] = copy contents.bytes
       }
     }
   })
@@ -951,3 +957,64 @@ test "an empty portrait is reported and left alone, and removing it allows a red
 
 const no_picture_for_ann = "no picture for card 1, Ann: 001-ann.ppm is empty, or a link that leads "
   + "to no picture; removing it allows a redraw\n"
+
+// What a portrait's name, or a link there, may lead to.
+table Target   | path: Str                 | is_picture: Bool {
+  picture      | "/here/cards/mine"        | true
+  far_picture  | "/here/other/mine"        | true
+  empty        | "/here/cards/empty"       | false
+  far_empty    | "/here/other/empty"       | false
+  missing      | "/here/cards/missing"     | false
+  far_missing  | "/here/gone/missing"      | false
+  below_a_file | "/here/cards/mine/x"      | false
+  folder       | "/here/other"             | false
+  device       | "/dev/null"               | false
+  itself       | "/here/cards/001-ann.ppm" | false
+}
+
+test "a card is only kept if its portrait's name leads to a file with something in it"
+    with scenarios {
+  target = each(Target.all)
+  is_indirect = each(false, true)
+  with_tool(() => {
+    _ = continue_with("Ann\nBo", tiny)
+    for place in ["cards", "other"] {
+      write_file("{place}/mine", "x")
+      write_file("{place}/empty", "")
+    }
+
+    remove_file("cards/001-ann.ppm")
+    link(system.any_path(target.path), if is_indirect { "cards/step" } else { "cards/001-ann.ppm" })
+    if is_indirect { link("step", "cards/001-ann.ppm") }
+
+    before = files_in("cards")
+    expect continue_with("Ann\nBo")
+      == if target.is_picture {
+        printed(["001-ann.ppm, kept", "002-bo.ppm, kept"])
+      } else {
+        CommandResult {
+          exit_code: 1,
+          stdout: "002-bo.ppm, kept\n",
+          stderr: "{no_picture_for_ann}snowflake: 1 of 2 cards had no picture\n",
+        }
+      }
+
+    expect files_in("cards") == before
+    expect continue_with("Bo") == printed(["002-bo.ppm, kept"])
+    expect continue_with("Ann", "--redo 1") == printed(["001-ann.2.ppm, on try 2"])
+    expect continue_with("Ann") == printed(["001-ann.2.ppm, kept"])
+  })
+}
+
+test "more tries are only advised for the cards that got no flake" with scenarios {
+  with_tool(() => {
+    _ = continue_with("Ann", "--fall arid --radius 8 --pixels 8 --tries 1")
+    write_file("cards/001-ann.ppm", "")
+    expect continue_with("Ann\nBo\nCy") == CommandResult {
+      exit_code: 1,
+      stderr: "{no_picture_for_ann}no flake for card 2, Bo\nno flake for card 3, Cy\n"
+        + "snowflake: 1 of 3 cards had no picture, and 2 of 3 cards got no flake that differs enough; "
+        + "for those with no flake, raise --tries, lower --min-difference or add stages to --fall\n",
+    }
+  })
+}

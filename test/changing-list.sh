@@ -26,8 +26,21 @@ check "Zoe$accent\nAnn $no_width\n${left_to_right}Bo$right_to_left\nD${soft_hyph
   --continue --redo 3
 check "Cy$no_width\nCy\nZoe\nann\n" 0 \
   '006-cy.ppm\n004-cy.ppm, kept\n007-zoe.ppm\n008-ann.ppm, on try 5\n' --continue
+: > cards/001-ann.ppm
+check 'Ann\nBo\nEve\n' 1 '002-bo.ppm, kept\n009-eve.ppm\n' --continue
+grep -q 001-ann.ppm errors
 
 # A first run gives each spelling a card.
 rm -r cards
 check "Zoë\nZoe$accent\n${mark}Cy\nCy\n" 0 \
   "001-zoë.ppm\n002-zoe$accent.ppm\n003-cy.ppm\n004-cy.ppm\n" $first
+
+# A link counts as a portrait if it leads to a file with something in it, even outside the folder.
+echo retouched > outside
+ln -sf ../outside "cards/001-zoë.ppm"
+ln -sf ../missing cards/003-cy.ppm
+ln -sf 004-cy.ppm cards/loop
+rm cards/004-cy.ppm
+ln -s loop cards/004-cy.ppm
+check "Zoë\n${mark}Cy\nCy\n" 1 '001-zoë.ppm, kept\n' --continue
+test "$(grep -c 'card [34], .*-cy.ppm .* removing it allows a redraw' errors)" = 2
