@@ -9,7 +9,7 @@ None.
 3. The edge of the grid leaves no mark on it: a larger grid would have grown the very same ice.
 4. A new flake differs enough from every flake its folder has ever given, however many runs that took,
    and wherever they were stopped.
-5. Everyone on my list gets a portrait, or I'm told who didn't.
+5. Everyone on my list gets a portrait, or I'm told who has no picture.
 6. The same list, fall, seed and colors give me the same cards again, in a later build too.
 7. No portrait, or file of mine, is ever overwritten or removed.
 8. Once someone has a flake, their number never changes, and their crystal and colors change only if
@@ -62,7 +62,8 @@ None.
 - A redo that finds no flake leaves that card to the next `--continue`, even if its portrait is gone.
 - A file that has a new portrait's name only stops a run that has a flake to save there. So one that
   blocks a redo doesn't stop a plain `--continue`.
-- A link in a given portrait's place counts as that portrait, and isn't followed. A folder in its
-  place stops the run with exit 3.
+- A link in a given portrait's place is followed wherever it leads, but only to see that there's a
+  nonempty file. One that can't be followed for lack of permission counts as broken. A folder in a
+  portrait's place stops the run with exit 3.
 - The program's leftovers are hidden files named `.….saving~` or `.snowflake-draft-N~`. A folder that
   has nothing else counts as empty. A draft's N is random.

@@ -67,10 +67,14 @@ first run `--continue` without `--redo`, and see which portrait it names.
 | A card that | Gets | And prints |
 |-|-|-|
 | has its portrait, even a retouched one | nothing new | `001-ann.ppm, kept` |
+| has an empty file in its place, or a link that doesn't lead to a nonempty file | nothing, until you remove that or redo the card | no line, but is named on standard error |
 | has had its portrait removed | the same flake in the same colors, at this run's `--pixels` | `001-ann.ppm, redrawn` |
 | is new, or was missed earlier | a flake unlike any that the folder has ever given | `004-cy.ppm` |
 | is named by `--redo` | another such flake, beside its old files | `002-bo-li.2.ppm, on try 2` |
 | is no longer listed | nothing, though its flake still counts | no line |
+
+Any other file in a portrait's place counts as a retouched portrait, even one that's cut short or isn't
+a picture at all. The program doesn't look inside it.
 
 Exact names are matched first. Each line that's left, in the list's order, goes to the lowest-numbered
 person from an earlier run who has no line yet, and whose name looks the same. They keep the folder's
@@ -104,7 +108,7 @@ other files over those in the folder, which is still the same folder.
 | Code | Meaning |
 |-|-|
 | 0 | Everyone on the list has a portrait. |
-| 1 | Some cards got no flake, or a redo got no new one. They're named on standard error. |
+| 1 | Some cards got no flake or have an empty portrait or a broken link, or a redo got no new one. They're named on standard error. |
 | 2 | Nothing was done: a bad option, list or `--redo`, or a folder that isn't empty, has files but no sound record to continue, or is in use by another run. |
 | 3 | A picture, the record or a line couldn't be written, as when a file of yours has a new portrait's name, or the folder was taken away. |
 

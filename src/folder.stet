@@ -154,6 +154,17 @@ pub fn Folder.give(self, edit record: Record, gift: Gift, picture: [u8]) {
   @save_record(record)
 }
 
+// Whether the portrait is an empty file, or a link that doesn't lead to a file with something in it.
+pub fn Folder.is_blank(self, gift: Gift) -> Bool {
+  found = @files.stat(gift.file_name) else return false
+  if found.kind is not :link { return found.kind is :file and found.size == 0 }
+
+  // The card maker may keep her pictures anywhere. A loop of links is :invalid.
+  link: Path = "{@path}/{gift.file_name}"
+  target = io.stat(link.any_links()) catch io.Error { reason: :invalid | :denied, .. } { none }
+  not (target is some(file) and file.kind is :file and file.size > 0)
+}
+
 pub fn Folder.has_portrait(self, gift: Gift) -> Bool {
   @files.stat(gift.file_name) is some(found) and found.kind is :file | :link
 }

@@ -201,9 +201,32 @@ fn report_miss(card: Card) {
   io.print_error("no flake for card {card.number}, {system.unquoted_line(card.name)}")
 }
 
+fn report_blank(gift: Gift) {
+  claim io.print_error returned _
+
+  io.print_error(
+    "no picture for card {gift.card.number}, {system.unquoted_line(gift.card.name)}: "
+      + "{gift.file_name} is empty, or a link that leads to no picture; removing it allows a redraw"
+  )
+}
+
+// The numbers of cards that needed a flake and got none, and whose portraits are blank.
+type Shortfall { missed: Int, blank: Int }
+
+fn Shortfall.summary(self, total: Int) -> Text {
+  blank = "{@blank} of {total} cards had no picture"
+  missed = "{@missed} of {total} cards got no flake that differs enough"
+  advice = "raise --tries, lower --min-difference or add stages to --fall"
+  if @missed == 0 { return blank }
+  if @blank == 0 { return "{missed}; {advice}" }
+  "{blank}, and {missed}; for those with no flake, {advice}"
+}
+
 spec fn cards_served() -> Int { keep_portrait.calls.size + save_portrait.calls.size }
 
-spec fn cards_settled() -> Int { cards_served() + report_miss.calls.size }
+spec fn cards_settled() -> Int {
+  cards_served() + report_miss.calls.size + report_blank.calls.size
+}
 
 // `earlier` has the flakes that were given before this run.
 spec fn was_given(earlier: [Gift], shape: Outline) -> Bool {
@@ -221,22 +244,23 @@ spec fn is_like_a_given_flake(earlier: [Gift], order: Order, card: Card, attempt
       })
 }
 
-// Returns the number of cards that needed a flake and got none.
 fn make_cards(
   out: Folder,
   settings: Settings,
   edit record: Record,
   list: [Card],
   redo: Int?,
-) -> Int {
-  // Every card is kept, saved or reported, and the count of the reported is right.
+) -> Shortfall {
+  // Every card is kept, saved or reported, and the counts of the reported are right.
   claim if succeeds {
     keep_portrait never failed
       and save_portrait never failed
-      and cards_served() + result == list.size
+      and cards_served() + result.missed + result.blank == list.size
   }
 
-  claim if succeeds { report_miss.calls.size == result }
+  claim if succeeds {
+    report_miss.calls.size == result.missed and report_blank.calls.size == result.blank
+  }
 
   // They go in the list's order, so none is settled twice, and each gets a flake of its own.
   claim before keep_portrait(place, gift, pixels) {
@@ -253,6 +277,13 @@ fn make_cards(
   claim before report_miss(card) {
     list.get(cards_settled()) == card and last Snowfall.next_flake returned none
   }
+
+  claim before report_blank(gift) {
+    list.get(cards_settled()) == gift.card and last Folder.is_blank(_, gift) returned true
+  }
+
+  // A blank portrait is never passed off as kept.
+  claim before keep_portrait(_, gift, _) { last Folder.is_blank(_, gift) returned false }
 
   // What's kept comes from the record, and the record loses no flake along the way.
   claim before keep_portrait(_, gift, _) {
@@ -301,9 +332,10 @@ fn make_cards(
   out.begin_run(record)
   waiting = list.filter(card => gift_to_keep(record, card, redo) is none)
   var snowfall = Snowfall.new(settings.order, waiting, record.gifts.map(gift => gift.outline))
-  var missed = 0
+  var missed = 0, blank = 0
   for at, card in list {
-    invariant cards_served() + missed == at and report_miss.calls.size == missed
+    invariant cards_served() + missed + blank == at
+    invariant report_miss.calls.size == missed and report_blank.calls.size == blank
     invariant snowfall.order == settings.order
     invariant every gift in old record.gifts {
       record.gifts.has(gift) and snowfall.album.outlines.has(gift.outline)
@@ -318,7 +350,12 @@ fn make_cards(
 
     spec so_far = snowfall.album
     if gift_to_keep(record, card, redo) is some(gift) {
-      keep_portrait(out, gift, settings.pixels)
+      if out.is_blank(gift) {
+        report_blank(gift)
+        blank += 1
+      } else {
+        keep_portrait(out, gift, settings.pixels)
+      }
     } else if snowfall.next_flake(card) is some(flake) {
       // Each earlier try was refused by the album, which holds only outlines that were given.
       prove every attempt in 1..flake.attempt {
@@ -344,11 +381,11 @@ fn make_cards(
     out.check_in_place()
   }
 
-  missed
+  Shortfall { missed, blank }
 }
 
 fn run(options: Options) {
-  claim if succeeds { make_cards returned 0 }
+  claim if succeeds { make_cards returned Shortfall { missed: 0, blank: 0 } }
 
   // The cards are made once, for the whole list, as the options ask.
   claim make_cards.calls.size <= 1
@@ -397,17 +434,13 @@ fn run(options: Options) {
   list = record.enroll(listed)
   if options.redo is some(number) { check_redo(record, list, number) }
 
-  missed = make_cards(out, settings, edit record, list, options.redo) catch e {
+  shortfall = make_cards(out, settings, edit record, list, options.redo) catch e {
     check_in_place(out)
     fail unfinished("{e}")
   }
 
-  if missed > 0 {
-    advice = "raise --tries, lower --min-difference or add stages to --fall"
-    fail Failure {
-      exit: :shortfall,
-      message: "{missed} of {list.size} cards got no flake that differs enough; {advice}",
-    }
+  if shortfall.missed > 0 or shortfall.blank > 0 {
+    fail Failure { exit: :shortfall, message: shortfall.summary(list.size) }
   }
 }
 
