@@ -154,7 +154,8 @@ pub fn Folder.give(self, edit record: Record, gift: Gift, picture: [u8]) {
   @save_record(record)
 }
 
-// Whether the portrait is an empty file, or a link that doesn't lead to a file with something in it.
+// Whether the portrait is an empty file, or a link that doesn't lead to a file with something in
+// it.
 pub fn Folder.is_blank(self, gift: Gift) -> Bool {
   found = @files.stat(gift.file_name) else return false
   if found.kind is not :link { return found.kind is :file and found.size == 0 }

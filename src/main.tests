@@ -1018,3 +1018,14 @@ test "more tries are only advised for the cards that got no flake" with scenario
     }
   })
 }
+
+test "a second --redo is refused" with scenarios {
+  with_tool(() => {
+    _ = continue_with("Ann\nBo", tiny)
+    expect_refusal(
+      "Ann\nBo\n",
+      "--redo 1 --redo 2",
+      "a run redoes one card, so give --redo only once (see --help)",
+    )
+  })
+}
