@@ -1029,3 +1029,20 @@ test "a second --redo is refused" with scenarios {
     )
   })
 }
+
+test "however redos are asked for, one is done or several are refused" with scenarios {
+  numbers: List<Int> = each([1], [2], [1, 1], [1, 2], [2, 1], [9, 1], [1, 2, 1])
+  between = each(" ", " --tries 9 ")
+  joiner = each(" ", "=")
+  with_tool(() => {
+    _ = continue_with("Ann\nBo", "{tiny} --tries 9")
+    before = files_in("cards")
+    options = numbers.map(number => "--redo{joiner}{number}").join(between)
+    result = continue_with("Ann\nBo", options)
+    if numbers is [number] {
+      expect result.exit_code == 0 and result.stdout.lines()[number - 1].contains(".2.ppm")
+    } else {
+      expect result.exit_code == 2 and result.stdout == "" and files_in("cards") == before
+    }
+  })
+}
