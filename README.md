@@ -70,7 +70,7 @@ first run `--continue` without `--redo`, and see which portrait it names.
 | has an empty file in its place, or a link that doesn't lead to a nonempty file | nothing, until you remove that or redo the card | no line, but is named on standard error |
 | has had its portrait removed | the same flake in the same colors, at this run's `--pixels` | `001-ann.ppm, redrawn` |
 | is new, or was missed earlier | a flake unlike any that the folder has ever given | `004-cy.ppm` |
-| is named by `--redo` | another such flake, beside its old files | `002-bo-li.2.ppm, on try 2` |
+| is named by `--redo`, of which a run takes only one | another such flake, beside its old files | `002-bo-li.2.ppm, on try 2` |
 | is no longer listed | nothing, though its flake still counts | no line |
 
 Any other file in a portrait's place counts as a retouched portrait, even one that's cut short or isn't

@@ -90,6 +90,17 @@ fn check_in_place(out: Folder) {
   out.check_in_place() catch e { fail unfinished("{e}") }
 }
 
+// std/cli keeps only an option's last value, and for a List its help would say "can be repeated".
+fn count_redos() -> Int {
+  var count = 0
+  for argument in Env.args() {
+    if argument == "--" { break }
+    if argument.cut('=').0 == "--redo" { count += 1 }
+  }
+
+  count
+}
+
 fn read_cards(list: Path?) -> List<Card> {
   bytes = io.reader_or_stdin(list).read_all() catch e { fail bad_input("{e}") }
   found = cards.from_list(bytes.utf8() else fail bad_input("the list isn't UTF-8 text"))
@@ -416,6 +427,10 @@ fn run(options: Options) {
             record.people.position(person) == earlier.people.position(person)
           }
       }
+  }
+
+  if count_redos() > 1 {
+    fail bad_input("a run redoes one card, so give --redo only once")
   }
 
   stages = read_fall(options.fall)

@@ -1025,8 +1025,16 @@ test "a second --redo is refused" with scenarios {
     expect_refusal(
       "Ann\nBo\n",
       "--redo 1 --redo 2",
-      "a run redoes one card, so give --redo only once (see --help)",
+      "a run redoes one card, so give --redo only once",
     )
+  })
+}
+
+test "a list that's named --redo isn't a redo" with scenarios {
+  with_tool(() => {
+    _ = continue_with("Ann", tiny)
+    write_file("--redo", "Ann")
+    expect continue_with("", "--redo 1 -- --redo") == printed(["001-ann.2.ppm, on try 2"])
   })
 }
 

@@ -26,6 +26,8 @@ check "Zoe$accent\nAnn $no_width\n${left_to_right}Bo$right_to_left\nD${soft_hyph
   --continue --redo 3
 check "Cy$no_width\nCy\nZoe\nann\n" 0 \
   '006-cy.ppm\n004-cy.ppm, kept\n007-zoe.ppm\n008-ann.ppm, on try 5\n' --continue
+check 'Ann\nBo\n' 2 '' --continue --redo 1 --redo 2
+grep -q 'a run redoes one card' errors
 : > cards/001-ann.ppm
 check 'Ann\nBo\nEve\n' 1 '002-bo.ppm, kept\n009-eve.ppm\n' --continue
 grep -q 001-ann.ppm errors
