@@ -213,7 +213,11 @@ fn report_miss(card: Card) {
 }
 
 fn report_blank(gift: Gift) {
-  claim io.print_error returned _
+  claim any io.print_error(line) returned _ {
+    line.starts_with(
+      "no picture for card {gift.card.number}, {system.unquoted_line(gift.card.name)}: "
+    )
+  }
 
   io.print_error(
     "no picture for card {gift.card.number}, {system.unquoted_line(gift.card.name)}: "

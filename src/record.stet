@@ -48,11 +48,40 @@ pub spec fn is_enrolled(record: Record, listed: Card, card: Card) -> Bool {
     and card.number == place + 1
 }
 
+spec fn are_different_people(list: [Card]) -> Bool {
+  every i, a in list {
+    every j, b in list { i == j or person_of(a) != person_of(b) }
+  }
+}
+
+spec fn is_listed(list: [Card], person: (Text, Int)) -> Bool {
+  any card in list { person_of(card) == person }
+}
+
+// Whether each person is filed once, under the look of their name, and none is on the list.
+spec fn is_filed(absent: Map<Text, List<(Text, Int)>>, list: [Card]) -> Bool {
+  every look, alike in absent {
+    every i, person in alike {
+      look_of(person.0) == look
+        and not is_listed(list, person)
+        and every j, other in alike { i == j or other != person }
+    }
+  }
+}
+
 // The people whom no line names exactly, by how their names look. The lowest numbers come last.
 fn Record.absent_from(self, list: [Card]) -> Map<Text, List<(Text, Int)>> {
+  claim is_filed(result, list)
+
   listed = Set.of(list.map(person_of))
   var absent = Map<Text, List<(Text, Int)>>()
-  for person in reverse @people.keys() {
+  people = @people.keys()
+  for at, person in reverse people {
+    invariant is_filed(absent, list)
+    invariant every _, alike in absent {
+      every other in alike { people[at..].has(other) }
+    }
+
     if not listed.has(person) { absent.get_or_insert(look_of(person.0), []).push(person) }
   }
 
@@ -70,8 +99,32 @@ pub fn Record.enroll(edit self, list: [Card]) -> List<Card> {
     if (old @people).has(person_of(list[at])) { person_of(card) == person_of(list[at]) }
   }
 
+  // No two lines share a card.
+  claim if are_different_people(list) {
+    every i, a in result {
+      every j, b in result { i == j or a.number != b.number }
+    }
+  }
+
   var absent = @absent_from(list), numbered = List<Card>()
-  for card in list {
+  for at, card in list {
+    invariant numbered.size == at and @gifts == old @gifts
+    invariant is_filed(absent, list)
+    invariant every _, alike in absent {
+      every other in alike { not is_listed(numbered, other) }
+    }
+
+    invariant every i, done in numbered {
+      person_of(done) == person_of(list[i]) or not is_listed(list, person_of(done))
+    }
+
+    invariant if are_different_people(list) { are_different_people(numbered) }
+    invariant every i, done in numbered { is_enrolled(self, list[i], done) }
+    invariant every person in old @people { @people.has(person) }
+    invariant every i, done in numbered {
+      if (old @people).has(person_of(list[i])) { person_of(done) == person_of(list[i]) }
+    }
+
     var person = person_of(card)
     if not @people.has(person) and edit absent.get(look_of(card.name)) is some(alike) {
       person = alike.pop() else person
