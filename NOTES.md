@@ -65,5 +65,7 @@ None.
 - A link in a given portrait's place is followed wherever it leads, but only to see that there's a
   nonempty file. One that can't be followed for lack of permission counts as broken. A folder in a
   portrait's place stops the run with exit 3.
+- A link in the record's place is refused.
+- Any option but `--redo` may be repeated, and its last value counts. `--redo 1 --redo 1` is refused too.
 - The program's leftovers are hidden files named `.….saving~` or `.snowflake-draft-N~`. A folder that
   has nothing else counts as empty. A draft's N is random.

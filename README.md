@@ -87,10 +87,11 @@ alphabet is another letter.
 
 Every run keeps a record in its folder, in the hidden file `.snowflake-record`. So move or copy the
 folder whole. 200 kept cards take a hundredth of a second, and redrawing them all about 45 seconds.
+Records from earlier versions can be continued, but those versions can't read one that this has saved.
 
 A backup that you copy the folder over again answers as the original does, whatever a killed run left
 in it. There are two cases where the files can't settle whether the folder's last flake was given:
-- **The record is from a version before this rule,** and that flake's `.snowflake-draft-N~` is there.
+- **An earlier version saved the record last,** and that flake's `.snowflake-draft-N~` is there.
   The flake then counts if anything has its portrait's name, even a file of yours, and is forgotten if
   you've removed the portrait.
 - **A run was killed just after a portrait appeared, and that very run's draft is still there.** That
@@ -126,6 +127,8 @@ other files over those in the folder, which is still the same folder.
   it gets, or the direction of the light. A new flake is drawn with the filter that you chose.
 - Everyone in the record that the run read keeps their number. Anyone who has a flake there gets no
   other unless `--redo` names their card. That `--redo` does give another is only tested.
+- A line that names someone exactly gets their card, and any other line gets a card whose name looks
+  the same. No two lines share a card, given that lines with the same name are counted apart.
 - A new portrait is drawn from the crystal that was accepted for its card. It only appears once a
   record with that flake and all the earlier ones has been saved.
 - A redrawn portrait is grown from one of that card's recorded flakes. That it's the latest one is
@@ -133,6 +136,8 @@ other files over those in the folder, which is still the same folder.
 - Each card is kept, redrawn, given a flake, or reported by its number and name. That happens once for
   each, in the list's order, unless the run stops early.
 - Once the options have been read, the exit code is 0 only if every card's portrait was saved or found.
+  A card is only kept after a check that its portrait isn't empty or a broken link.
+- Apart from making the folder, a run changes files only through the one folder that it opened.
 - No file but `.snowflake-record` is ever replaced. None is removed unless its name starts with
   `.snowflake-draft-`, apart from a save's own `.saving~` files.
 
@@ -141,8 +146,8 @@ Those rules rely on three jobs that are only tested:
   the same people, options and flakes.
 - **Drawing and tracing:** that a picture shows its crystal and colors, and that the traced outline is
   the one in the picture.
-- **Names and files:** making a card of each name on the list, spelling its file's name, and telling
-  whether its portrait is there.
+- **Names and files:** making a card of each name on the list, counting namesakes, telling which names
+  look the same, spelling a file's name, and telling whether a portrait is there, empty or a broken link.
 
 **Only tested**
 - The border leaves no mark. Growth stops before the vapor at the border could change at all, and
@@ -165,7 +170,12 @@ Those rules rely on three jobs that are only tested:
 - Reading and varying a fall, the optics, the PPM files, the other messages and exit codes, and two
   runs into one folder.
 - Continuing: the lines, exit codes and portraits of 150 runs, with removals, redos, other colors and
-  files in the way, agree with a plain model. Refusals change nothing, and a damaged record is noticed.
+  spellings, empty portraits and files in the way, agree with a plain model. Refusals change nothing, a
+  second `--redo` is refused, and a damaged record is noticed.
+- A leftover line goes to the lowest-numbered person whose name looks the same, and repeating a list
+  gives the same numbers.
+- A run stops if its folder is taken away, which is tried before each of its file operations.
+- A backup knows what was given, wherever a run and its repeat were killed.
 - Interruptions: first runs, later runs and redos recover from simulated kills, power cuts and disk
   errors, and the built program from real kills.
 

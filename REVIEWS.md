@@ -1,5 +1,8 @@
 # Reviews
 
+The three bugs below are fixed, and the questions are settled as README.md and NOTES.md say. A draft's
+number is now random, so the first command has to wait for `cards/.snowflake-draft-*~`.
+
 ## 2027-01-08, at 16d3ab9
 
 ### Bug: a copy of a folder forgets a flake that was given
