@@ -34,6 +34,8 @@ times as much to the radius as `damp` does. Each card gets its own variation of 
 | `--radius` | 240 | The crystal's radius in cells, up to 1,000. Larger ones have finer detail. Small ones look more alike: at 100, the default fall serves only about 9 cards. |
 | `--pixels` | 1200 | The picture's width and height, up to 10,000. |
 
+If you give an option twice, its last value counts, but a second `--redo` is refused.
+
 With the defaults, 60 cards take half a minute on four cores, and 200 about three minutes, since
 later cards need more tries. Dry air and large crystals are slower: one arid flake takes 2 seconds,
 or 15 at radius 500, and over four minutes at 1,000.
