@@ -1,5 +1,4 @@
 // These tests run the real main on a simulated machine.
-import file_details
 import random { Rng }
 import sim
 import tasks
@@ -7,23 +6,17 @@ import server/scenarios {
   CommandResult, check_concurrent, main_host, read_file, read_file_bytes, remove_file, run_command,
   write_file,
 }
-
-fn with_tool(scene: fn()) {
-  scenarios.run(main, autostart: false, files: [("list", "Ann\nBo Li\n")], scene)
-}
-
-const small = "--fall mild,wet:2 --radius 48 --pixels 8 --min-difference 1"
-
-fn refusal(message: Str) -> CommandResult {
-  CommandResult { exit_code: 2, stderr: "snowflake: {message}\n" }
+import ./command/helpers {
+  Files, cheapest, continue_with, expect_refusal, files_in, has_folder, hexagons, lenient, link,
+  picky, portraits_in, printed, realistic, record_file, refusal, with_tool,
 }
 
 test "each name gets a portrait, and the same one again from the same seed" with scenarios {
   with_tool(() => {
-    saved = CommandResult { stdout: "001-ann.ppm\n002-bo-li.ppm\n" }
-    expect run_command("list -o first {small}") == saved
-    expect run_command("-o again {small}", input: "Ann\nBo Li") == saved
-    expect run_command("list -o other {small} --seed 2") == saved
+    saved = printed(["001-ann.ppm", "002-bo-li.ppm"])
+    expect run_command("list -o first {lenient}") == saved
+    expect run_command("-o again {lenient}", input: "Ann\nBo Li") == saved
+    expect run_command("list -o other {lenient} --seed 2") == saved
 
     ann = read_file_bytes("first/001-ann.ppm") else panic("Ann has no portrait")
     expect ann.starts_with("P6\n8 8\n255\n")
@@ -35,30 +28,28 @@ test "each name gets a portrait, and the same one again from the same seed" with
 
 test "a list whose lines end in a carriage return gives each name a portrait" with scenarios {
   with_tool(() => {
-    expect run_command("-o cards {small}", input: "Ann\rBo Li\r")
-      == CommandResult { stdout: "001-ann.ppm\n002-bo-li.ppm\n" }
+    expect run_command("-o cards {lenient}", input: "Ann\rBo Li\r")
+      == printed(["001-ann.ppm", "002-bo-li.ppm"])
   })
 }
 
 test "a line that only looks blank gets no card" with scenarios {
   with_tool(() => {
-    expect run_command("-o cards {small}", input: "Ann\n\u{200b}\nBo Li\n")
-      == CommandResult { stdout: "001-ann.ppm\n002-bo-li.ppm\n" }
-    expect run_command("-o nobody {small}", input: "\u{200b}") == refusal("the list has no names")
+    expect run_command("-o cards {lenient}", input: "Ann\n\u{200b}\nBo Li\n")
+      == printed(["001-ann.ppm", "002-bo-li.ppm"])
+    expect run_command("-o nobody {lenient}", input: "\u{200b}") == refusal("the list has no names")
   })
 }
 
 test "a shortfall names everyone who got no flake" with scenarios {
   with_tool(() => {
-    // Arid air grows nothing but hexagons.
-    expect run_command("-o cards --fall arid --radius 8 --pixels 8 --tries 2", input: "Ann\nBo\nCy")
-      == CommandResult {
-        exit_code: 1,
-        stdout: "001-ann.ppm\n",
-        stderr: "no flake for card 2, Bo\nno flake for card 3, Cy\n"
-          + "snowflake: 2 of 3 cards got no flake that differs enough; "
-          + "raise --tries, lower --min-difference or add stages to --fall\n",
-      }
+    expect run_command("-o cards {hexagons} --tries 2", input: "Ann\nBo\nCy") == CommandResult {
+      exit_code: 1,
+      stdout: "001-ann.ppm\n",
+      stderr: "no flake for card 2, Bo\nno flake for card 3, Cy\n"
+        + "snowflake: 2 of 3 cards got no flake that differs enough; "
+        + "raise --tries, lower --min-difference or add stages to --fall\n",
+    }
 
     expect read_file_bytes("cards/002-bo.ppm") is none
   })
@@ -68,15 +59,14 @@ test "a name can't hide the report of a shortfall" with scenarios {
   with_tool(() => {
     // This code tells a terminal to conceal all that follows.
     list = "Ann\n\u{1b}[8mBo\nCy"
-    result = run_command("-o cards --fall arid --radius 8 --pixels 8 --tries 1", input: list)
+    result = run_command("-o cards {hexagons} --tries 1", input: list)
     expect result.stderr.starts_with("no flake for card 2, \\x1b[8mBo\nno flake for card 3, Cy\n")
   })
 }
 
 test "a flake that's too like an earlier one is regrown, up to --tries times" with scenarios {
   with_tool(() => {
-    picky = "--fall mild,wet:2 --radius 48 --pixels 8 --seed 2 --min-difference 8"
-    served = CommandResult { stdout: "001-ann.ppm\n002-bo.ppm, on try 4\n" }
+    served = printed(["001-ann.ppm", "002-bo.ppm, on try 4"])
     expect run_command("-o four {picky} --tries 4", input: "Ann\nBo") == served
     expect run_command("-o nine {picky} --tries 9", input: "Ann\nBo") == served
 
@@ -88,7 +78,7 @@ test "a flake that's too like an earlier one is regrown, up to --tries times" wi
     expect read_file_bytes("three/003-cy.ppm") is not none
 
     // Alone, Bo gets the flake that was refused.
-    expect run_command("-o alone {picky}", input: "Bo") == CommandResult { stdout: "001-bo.ppm\n" }
+    expect run_command("-o alone {picky}", input: "Bo") == printed(["001-bo.ppm"])
     regrown = read_file_bytes("four/002-bo.ppm") else panic("Bo has no portrait")
     expect read_file_bytes("nine/002-bo.ppm") == regrown
     expect read_file_bytes("alone/001-bo.ppm") is some(refused) and refused != regrown
@@ -98,7 +88,7 @@ test "a flake that's too like an earlier one is regrown, up to --tries times" wi
 test "a folder that has files in it is left alone" with scenarios {
   with_tool(() => {
     write_file("cards/001-ann.ppm", "mine")
-    expect run_command("list -o cards {small}") == refusal("\"cards\": the folder isn't empty")
+    expect run_command("list -o cards {lenient}") == refusal("\"cards\": the folder isn't empty")
     expect read_file("cards/001-ann.ppm") == "mine"
   })
 }
@@ -108,16 +98,15 @@ test "a leftover doesn't make a folder full, but a record does" with scenarios {
     write_file("cards/.001-ann.ppm.415d31314e110773.saving~", "P6")
     write_file("cards/.saving~", "")
     write_file("cards/.snowflake-draft-1~", "P6")
-    expect run_command("-o cards {small}", input: "Ann")
-      == CommandResult { stdout: "001-ann.ppm\n" }
+    expect run_command("-o cards {lenient}", input: "Ann") == printed(["001-ann.ppm"])
     remove_file("cards/001-ann.ppm")
-    expect run_command("list -o cards {small}") == refusal("\"cards\": the folder isn't empty")
+    expect run_command("list -o cards {lenient}") == refusal("\"cards\": the folder isn't empty")
   })
 }
 
 test "of two runs into one folder, only one saves anything" with scenarios {
   with_tool(() => {
-    results = tasks.map(["Ann", "Bo"], name => run_command("-o cards {small}", input: name))
+    results = tasks.map(["Ann", "Bo"], name => run_command("-o cards {lenient}", input: name))
     expect results.count(result => result.exit_code == 0) == 1
   })
 }
@@ -140,7 +129,7 @@ test "a full disk stops the run" with scenarios {
   with_tool(() => {
     // There's room for the record and one portrait of 30,000 bytes.
     main_host().edit_disk((edit disk) => { disk.free_bytes = 45_000 })
-    result = run_command("list -o cards {small} --pixels 100")
+    result = run_command("list -o cards {lenient} --pixels 100")
     expect result.exit_code == 3 and result.stdout == "001-ann.ppm\n"
     expect result.stderr.starts_with("snowflake: stopped before the work was done")
     expect read_file_bytes("cards/002-bo-li.ppm") is none
@@ -152,25 +141,6 @@ test "a regrown or stunted flake is pointed out" {
   expect remarks(3, 239, :at_border)
     == ", on try 3, stopped at radius 239 to stay clear of the border"
   expect remarks(1, 9, :stalled) == ", stopped growing at radius 9"
-}
-
-const record_file = "cards/.snowflake-record"
-
-fn continue_with(list: Str, options: Str = "") -> CommandResult {
-  run_command("--out cards --continue {options}", input: list)
-}
-
-fn printed(lines: [Str]) -> CommandResult { CommandResult { stdout: "{lines.join("\n")}\n" } }
-
-fn files_in(name: Str) -> Map<Text, List<u8>> {
-  main_host().edit_disk((edit disk) => {
-    var found = Map<Text, List<u8>>()
-    for path, contents in disk.files {
-      if path.strip_prefix("{name}/") is some(inner) { found[inner] = contents }
-    }
-
-    found
-  })
 }
 
 test "a list can gain, lose and reorder names" with scenarios {
@@ -206,8 +176,7 @@ test "someone who was missed keeps their number, and can be served later" with s
 test "a flake still counts once its owner has left the list and its portrait is gone"
     with scenarios {
   with_tool(() => {
-    picky = "--fall mild,wet:2 --radius 48 --pixels 8 --seed 2 --min-difference 8 --tries 3"
-    expect continue_with("Ann", picky) == printed(["001-ann.ppm"])
+    expect continue_with("Ann", "{picky} --tries 3") == printed(["001-ann.ppm"])
     remove_file("cards/001-ann.ppm")
     short = continue_with("Bo")
     expect short.exit_code == 1 and short.stdout == ""
@@ -225,7 +194,7 @@ test "a flake still counts once its owner has left the list and its portrait is 
 test "a retouched portrait is kept, and a removed one is redrawn as it was grown" with scenarios {
   with_tool(() => {
     other = "--fall wet --seed 5 --radius 30"
-    _ = continue_with("Ann", small)
+    _ = continue_with("Ann", lenient)
     _ = continue_with("Bo", other)
     write_file("cards/001-ann.ppm", "retouched")
     before = files_in("cards")
@@ -244,18 +213,12 @@ test "a retouched portrait is kept, and a removed one is redrawn as it was grown
 
 test "a folder in a portrait's place isn't taken for it" with scenarios {
   with_tool(() => {
-    _ = continue_with("Ann", small)
+    _ = continue_with("Ann", lenient)
     remove_file("cards/001-ann.ppm")
     write_file("cards/001-ann.ppm/notes", "mine")
     result = continue_with("Ann")
     expect result.exit_code == 3 and result.stdout == ""
   })
-}
-
-fn expect_refusal(list: Str, options: Str, message: Str) {
-  before = files_in("cards")
-  expect continue_with(list, options) == refusal(message)
-  expect files_in("cards") == before
 }
 
 test "a folder with files but no record can't be continued" with scenarios {
@@ -268,7 +231,7 @@ test "a folder with files but no record can't be continued" with scenarios {
 
 test "a folder with a damaged record can't be continued" with scenarios {
   with_tool(() => {
-    _ = continue_with("Ann", small)
+    _ = continue_with("Ann", lenient)
     saved = read_file_bytes(record_file) else panic("there's no record")
     for size in [0, 4, saved.size - 1] {
       write_file(record_file, saved[..size])
@@ -279,7 +242,7 @@ test "a folder with a damaged record can't be continued" with scenarios {
 
 test "two runs that continue one folder take turns, or one is refused" with scenarios {
   with_tool(() => {
-    _ = continue_with("Ann", tiny)
+    _ = continue_with("Ann", cheapest)
     check_concurrent(
       "-o cards --continue",
       "-o cards --continue",
@@ -292,7 +255,7 @@ test "two runs that continue one folder take turns, or one is refused" with scen
 
 test "a redo adds a file, and only the latest is kept or redrawn" with scenarios {
   with_tool(() => {
-    _ = continue_with("Ann", small)
+    _ = continue_with("Ann", lenient)
     first = files_in("cards")["001-ann.ppm"]
     expect continue_with("Ann", "--redo 1") == printed(["001-ann.2.ppm, on try 2"])
     remove_file("cards/001-ann.2.ppm")
@@ -312,9 +275,9 @@ test "a redo needs --continue and a card that has a flake" with scenarios {
     alone = run_command("list -o cards --redo 1")
     expect alone.exit_code == 2 and alone.stderr.contains("--redo needs --continue")
     expect_refusal("Ann", "--redo 1", "\"cards/\": no such file or folder")
-    expect not main_host().edit_disk((edit disk) => disk.is_folder("cards"))
+    expect not has_folder("cards")
 
-    expect continue_with("Ann\nBo", "--fall arid --radius 8 --pixels 8 --tries 1").exit_code == 1
+    expect continue_with("Ann\nBo", "{hexagons} --tries 1").exit_code == 1
     for number in [2, 3] {
       expect_refusal(
         "Ann\nBo\nCy",
@@ -329,7 +292,7 @@ test "a redo needs --continue and a card that has a flake" with scenarios {
 
 test "a file of mine with a new portrait's name stops each run until it's moved" with scenarios {
   with_tool(() => {
-    _ = continue_with("Ann", small)
+    _ = continue_with("Ann", lenient)
     write_file("cards/002-bo-li.ppm", "mine")
     for _ in 0..2 {
       result = continue_with("Ann\nBo Li\nCy")
@@ -344,7 +307,7 @@ test "a file of mine with a new portrait's name stops each run until it's moved"
 
 test "a redo that a file of mine blocks hasn't happened" with scenarios {
   with_tool(() => {
-    _ = continue_with("Ann", small)
+    _ = continue_with("Ann", lenient)
     write_file("cards/001-ann.2.ppm", "mine")
     for _ in 0..2 { expect continue_with("Ann", "--redo 1").exit_code == 3 }
     expect continue_with("Ann") == printed(["001-ann.ppm, kept"])
@@ -354,20 +317,14 @@ test "a redo that a file of mine blocks hasn't happened" with scenarios {
   })
 }
 
-const tiny = "--fall wet --radius 32 --pixels 4 --min-difference 1 --tries 3"
-
-fn portraits_in(name: Str) -> Map<Text, List<u8>> {
-  files_in(name).filter((file, _) => file.ends_with(".ppm"))
-}
-
 test "wherever a first run is stopped, continuing ends with the same cards" with scenarios {
   renames_in_one_step = each(true, false)
   with_tool(() => {
     main_host().edit_disk((edit disk) => { disk.supports_new_renames = renames_in_one_step })
     list = "Ann\nBo\nCy"
-    _ = run_command("-o whole {tiny}", input: list)
-    _ = simulate(() => run_command("-o cards {tiny}", input: list))
-    expect continue_with(list, tiny).exit_code == 0
+    _ = run_command("-o whole {cheapest}", input: list)
+    _ = simulate(() => run_command("-o cards {cheapest}", input: list))
+    expect continue_with(list, cheapest).exit_code == 0
     expect portraits_in("cards") == portraits_in("whole") and portraits_in("whole").size == 3
     expect read_file_bytes(record_file) == read_file_bytes("whole/.snowflake-record")
   })
@@ -375,8 +332,8 @@ test "wherever a first run is stopped, continuing ends with the same cards" with
 
 test "wherever a later run is stopped, repeating it ends with the same cards" with scenarios {
   with_tool(() => {
-    expect run_command("-o whole {tiny}", input: "Ann\nBo").exit_code == 0
-    _ = continue_with("Ann", tiny)
+    expect run_command("-o whole {cheapest}", input: "Ann\nBo").exit_code == 0
+    _ = continue_with("Ann", cheapest)
     remove_file("cards/001-ann.ppm")
     _ = simulate(() => continue_with("Bo\nAnn"))
     expect continue_with("Bo\nAnn").exit_code == 0
@@ -386,7 +343,7 @@ test "wherever a later run is stopped, repeating it ends with the same cards" wi
 
 test "wherever a redo is stopped, it has happened only if its portrait is there" with scenarios {
   with_tool(() => {
-    _ = continue_with("Ann", tiny)
+    _ = continue_with("Ann", cheapest)
     before = files_in("cards")
     redo = simulate(() => continue_with("Ann", "--redo 1"))
     if files_in("cards").has("001-ann.2.ppm") {
@@ -401,7 +358,7 @@ test "wherever a redo is stopped, it has happened only if its portrait is there"
 
 test "wherever a run is stopped, a retouched portrait is told from a file of mine" with scenarios {
   with_tool(() => {
-    _ = continue_with("Ann", tiny)
+    _ = continue_with("Ann", cheapest)
     _ = simulate(() => continue_with("Bo"))
     was_given = files_in("cards").has("002-bo.ppm")
     write_file("cards/002-bo.ppm", "mine")
@@ -416,7 +373,7 @@ test "wherever a run is stopped, a retouched portrait is told from a file of min
 
 // Leaves what a kill just before Ann's portrait appears does, and returns her draft's contents.
 fn kill_before_rename() -> List<u8> {
-  _ = continue_with("Ann", tiny)
+  _ = continue_with("Ann", cheapest)
   files = files_in("cards")
   var saved = record.decode(files[".snowflake-record"]) else panic("the record is sound")
   gift = copy saved.gifts[0]
@@ -464,12 +421,10 @@ fn filters_in(name: Str) -> List<Text> {
   portraits.keys().sorted().map(file => filter_of(portraits[file]))
 }
 
-const stars = "--fall dry,wet:3 --seed 7 --radius 100 --pixels 60"
-
 test "the first run's colors are the default, and later ones are for one run" with scenarios {
   set_time_limit(120s)
   with_tool(() => {
-    expect run_command("--out cards {stars} --colors cranberry", input: "Ann\nBo Li\nCy\nDee\n")
+    expect run_command("--out cards {realistic} --colors cranberry", input: "Ann\nBo Li\nCy\nDee\n")
       == printed(["001-ann.ppm", "002-bo-li.ppm", "003-cy.ppm, on try 2", "004-dee.ppm"])
     expect continue_with("Eve\n", "--colors sapphire") == printed(["005-eve.ppm"])
     expect continue_with("Ann\nBo Li\nCy\nDee\nFay\n") == printed([
@@ -491,9 +446,9 @@ test "mixed colors are the default" with scenarios {
   set_time_limit(120s)
   with_tool(() => {
     list = "Ann\nBo Li\nCy\nDee\n"
-    expect run_command("--out cards {stars} --colors mixed", input: list)
+    expect run_command("--out cards {realistic} --colors mixed", input: list)
       == printed(["001-ann.ppm", "002-bo-li.ppm", "003-cy.ppm, on try 2", "004-dee.ppm"])
-    _ = run_command("--out plain {stars}", input: list)
+    _ = run_command("--out plain {realistic}", input: list)
     expect files_in("cards") == files_in("plain")
   })
 }
@@ -534,7 +489,7 @@ test "colors don't make two hexagons differ" with scenarios {
 test "a card is kept or redrawn in its own colors, whatever this run's are" with scenarios {
   options = each("", "--colors mixed", "--colors aurora")
   with_tool(() => {
-    _ = continue_with("Ann", "{small} --colors cranberry")
+    _ = continue_with("Ann", "{lenient} --colors cranberry")
     _ = continue_with("Bo", "--colors mixed")
     _ = continue_with("Cy", "--colors sapphire")
     _ = continue_with("Cy", "--redo 3 --colors glacier")
@@ -564,12 +519,12 @@ test "other colors are refused, and the refusal and the help list the choices" w
         == refusal("--colors has to be one of {choices} (see --help)")
     }
 
-    expect not main_host().edit_disk((edit disk) => disk.is_folder("cards"))
+    expect not has_folder("cards")
     expect run_command("--help").stdout.contains(choices)
   })
 }
 
-// The last build without --colors saved this for Ann, with the options in `tiny`.
+// The last build without --colors saved this for Ann, with the options in `cheapest`.
 const record_before_colors: [u8] = embed "../test/before-colors.record"
 
 test "a folder from before --colors counts as mixed" with scenarios {
@@ -577,7 +532,7 @@ test "a folder from before --colors counts as mixed" with scenarios {
     write_file(record_file, record_before_colors)
     expect continue_with("Ann", "--colors aurora") == printed(["001-ann.ppm, redrawn"])
     expect continue_with("Bo\nCy").exit_code == 0
-    _ = run_command("-o whole {tiny} --colors mixed", input: "Ann\nBo\nCy")
+    _ = run_command("-o whole {cheapest} --colors mixed", input: "Ann\nBo\nCy")
     expect files_in("cards") == files_in("whole")
   })
 }
@@ -698,7 +653,7 @@ test "a folder agrees with a plain model, over many runs and changes of mine" wi
       colors: first_colors,
     }
 
-    _ = continue_with("ann", "{tiny} --colors {first_colors.name}")
+    _ = continue_with("ann", "{cheapest} --colors {first_colors.name}")
     _ = model.run(["ann"], Settings { order, pixels: 4 }, none)
     for _ in 0..15 {
       colors = if color_rng.chance(0.5) { none } else { color_rng.choice(Colors.all) }
@@ -748,10 +703,6 @@ table Upheaval | own: Str | other: Str {
   relinked     | "mine"   | "theirs"
 }
 
-fn link(target: Path, at: Path) {
-  main_host().run_function(() => file_details.make_symlink(target, at))
-}
-
 fn Upheaval.happen(self) {
   main_host().run_function(() => {
     match self {
@@ -772,17 +723,17 @@ test "whenever its folder is taken away, a run stops and changes no other" with 
   operation = each(1..=80)
   with_tool(() => {
     // The run has a leftover to remove, a portrait to redraw and a flake to give.
-    _ = run_command("-o {upheaval.own} {tiny}", input: "Ann")
+    _ = run_command("-o {upheaval.own} {cheapest}", input: "Ann")
     remove_file("{upheaval.own}/001-ann.ppm")
     if upheaval is :relinked { link("mine", "cards") }
-    _ = run_command("-o theirs {tiny}", input: "Cy")
+    _ = run_command("-o theirs {cheapest}", input: "Cy")
     for name in [upheaval.own, "theirs"] { write_file("{name}/.snowflake-draft-7~", "P6") }
     (own, theirs) = (files_in(upheaval.own), files_in("theirs"))
 
     (result, paused) = sim.pause_at_file_operation(
       operation,
       1m,
-      () => continue_with("Ann\nBo", tiny),
+      () => continue_with("Ann\nBo", cheapest),
       _ => {
         so_far = files_in(upheaval.own)
         upheaval.happen()
@@ -819,14 +770,12 @@ test "whenever its folder is taken away, a run stops and changes no other" with 
 test "a backup that still has a killed run's draft knows the flake that came later" with scenarios {
   (options, file, draft) = each(("--redo 2", "002-bo.2.ppm", 3), ("", "002-bo.ppm", 2))
   with_tool(() => {
-    _ = continue_with(if options == "" { "Ann" } else { "Ann\nBo" }, small)
+    _ = continue_with(if options == "" { "Ann" } else { "Ann\nBo" }, lenient)
     expect continue_with("Ann\nBo", options).exit_code == 0
     write_file("cards/.snowflake-draft-{draft}~", files_in("cards")[file])
     expect continue_with("Ann\nBo") == printed(["001-ann.ppm, kept", "{file}, kept"])
   })
 }
-
-type Files = Map<Text, List<u8>>
 
 // Copies the files over those in "cards", as `cp -r` does.
 fn copy_in(files: Files) {
@@ -878,9 +827,9 @@ fn Fate.befall(self, file: Str) {
 test "wherever a run and its repeat are killed, a backup of both knows what was given"
     with scenarios {
   set_time_limit(120s)
-  options = each(tiny, "--redo 1 --tries 20")
+  options = each(cheapest, "--redo 1 --tries 20")
   with_tool(() => {
-    if options != tiny { _ = continue_with("Ann", tiny) }
+    if options != cheapest { _ = continue_with("Ann", cheapest) }
     for backup in states_after_kills(files_in("cards"), options) {
       for original in states_after_kills(backup, options) {
         latest =
@@ -890,9 +839,9 @@ test "wherever a run and its repeat are killed, a backup of both knows what was 
           copy_in(original)
           if latest is some(file) {
             fate.befall(file)
-            expect continue_with("Ann", tiny) == printed(["{file}, {fate.remark}"])
+            expect continue_with("Ann", cheapest) == printed(["{file}, {fate.remark}"])
           } else {
-            expect continue_with("Ann", tiny) == printed(["001-ann.ppm"])
+            expect continue_with("Ann", cheapest) == printed(["001-ann.ppm"])
           }
         }
       }
@@ -908,7 +857,7 @@ test "a backup that was begun during a run, and finished after it, knows what wa
     (_, paused) = sim.pause_at_file_operation(
       operation,
       1m,
-      () => continue_with("Ann", tiny),
+      () => continue_with("Ann", cheapest),
       _ => files_in("cards"),
     )
 
@@ -941,7 +890,7 @@ test "beside an earlier build's draft, a flake counts if its portrait is there" 
 test "an empty portrait is reported and left alone, and removing it allows a redraw"
     with scenarios {
   with_tool(() => {
-    _ = continue_with("Ann\nBo", small)
+    _ = continue_with("Ann\nBo", lenient)
     write_file("cards/001-ann.ppm", "")
     expect continue_with("Ann\nBo\nEve") == CommandResult {
       exit_code: 1,
@@ -977,7 +926,7 @@ test "a card is only kept if its portrait's name leads to a file with something 
   target = each(Target.all)
   is_indirect = each(false, true)
   with_tool(() => {
-    _ = continue_with("Ann\nBo", tiny)
+    _ = continue_with("Ann\nBo", cheapest)
     for place in ["cards", "other"] {
       write_file("{place}/mine", "x")
       write_file("{place}/empty", "")
@@ -1008,7 +957,7 @@ test "a card is only kept if its portrait's name leads to a file with something 
 
 test "more tries are only advised for the cards that got no flake" with scenarios {
   with_tool(() => {
-    _ = continue_with("Ann", "--fall arid --radius 8 --pixels 8 --tries 1")
+    _ = continue_with("Ann", "{hexagons} --tries 1")
     write_file("cards/001-ann.ppm", "")
     expect continue_with("Ann\nBo\nCy") == CommandResult {
       exit_code: 1,
@@ -1021,7 +970,7 @@ test "more tries are only advised for the cards that got no flake" with scenario
 
 test "a second --redo is refused" with scenarios {
   with_tool(() => {
-    _ = continue_with("Ann\nBo", tiny)
+    _ = continue_with("Ann\nBo", cheapest)
     expect_refusal(
       "Ann\nBo\n",
       "--redo 1 --redo 2",
@@ -1032,7 +981,7 @@ test "a second --redo is refused" with scenarios {
 
 test "a list that's named --redo isn't a redo" with scenarios {
   with_tool(() => {
-    _ = continue_with("Ann", tiny)
+    _ = continue_with("Ann", cheapest)
     write_file("--redo", "Ann")
     expect continue_with("", "--redo 1 -- --redo") == printed(["001-ann.2.ppm, on try 2"])
   })
@@ -1043,7 +992,7 @@ test "however redos are asked for, one is done or several are refused" with scen
   between = each(" ", " --tries 9 ")
   joiner = each(" ", "=")
   with_tool(() => {
-    _ = continue_with("Ann\nBo", "{tiny} --tries 9")
+    _ = continue_with("Ann\nBo", "{cheapest} --tries 9")
     before = files_in("cards")
     options = numbers.map(number => "--redo{joiner}{number}").join(between)
     result = continue_with("Ann\nBo", options)
