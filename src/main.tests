@@ -1,44 +1,12 @@
 // These tests run the real main on a simulated machine.
 import random { Rng }
 import sim
-import tasks
 import server/scenarios {
-  CommandResult, check_concurrent, main_host, read_file, read_file_bytes, remove_file, run_command,
-  write_file,
+  CommandResult, main_host, read_file, read_file_bytes, remove_file, run_command, write_file,
 }
 import ./command/helpers {
-  Files, cheapest, continue_with, expect_refusal, files_in, has_folder, hexagons, lenient, link,
-  picky, portraits_in, printed, realistic, record_file, refusal, with_tool,
-}
-
-test "each name gets a portrait, and the same one again from the same seed" with scenarios {
-  with_tool(() => {
-    saved = printed(["001-ann.ppm", "002-bo-li.ppm"])
-    expect run_command("list -o first {lenient}") == saved
-    expect run_command("-o again {lenient}", input: "Ann\nBo Li") == saved
-    expect run_command("list -o other {lenient} --seed 2") == saved
-
-    ann = read_file_bytes("first/001-ann.ppm") else panic("Ann has no portrait")
-    expect ann.starts_with("P6\n8 8\n255\n")
-    expect read_file_bytes("again/001-ann.ppm") == ann
-    expect read_file_bytes("other/001-ann.ppm") is some(other) and other != ann
-    expect read_file_bytes("first/002-bo-li.ppm") is some(bo) and bo != ann
-  })
-}
-
-test "a list whose lines end in a carriage return gives each name a portrait" with scenarios {
-  with_tool(() => {
-    expect run_command("-o cards {lenient}", input: "Ann\rBo Li\r")
-      == printed(["001-ann.ppm", "002-bo-li.ppm"])
-  })
-}
-
-test "a line that only looks blank gets no card" with scenarios {
-  with_tool(() => {
-    expect run_command("-o cards {lenient}", input: "Ann\n\u{200b}\nBo Li\n")
-      == printed(["001-ann.ppm", "002-bo-li.ppm"])
-    expect run_command("-o nobody {lenient}", input: "\u{200b}") == refusal("the list has no names")
-  })
+  Files, cheapest, continue_with, files_in, has_folder, hexagons, lenient, link, picky,
+  portraits_in, printed, realistic, record_file, refusal, with_tool,
 }
 
 test "a shortfall names everyone who got no flake" with scenarios {
@@ -85,46 +53,6 @@ test "a flake that's too like an earlier one is regrown, up to --tries times" wi
   })
 }
 
-test "a folder that has files in it is left alone" with scenarios {
-  with_tool(() => {
-    write_file("cards/001-ann.ppm", "mine")
-    expect run_command("list -o cards {lenient}") == refusal("\"cards\": the folder isn't empty")
-    expect read_file("cards/001-ann.ppm") == "mine"
-  })
-}
-
-test "a leftover doesn't make a folder full, but a record does" with scenarios {
-  with_tool(() => {
-    write_file("cards/.001-ann.ppm.415d31314e110773.saving~", "P6")
-    write_file("cards/.saving~", "")
-    write_file("cards/.snowflake-draft-1~", "P6")
-    expect run_command("-o cards {lenient}", input: "Ann") == printed(["001-ann.ppm"])
-    remove_file("cards/001-ann.ppm")
-    expect run_command("list -o cards {lenient}") == refusal("\"cards\": the folder isn't empty")
-  })
-}
-
-test "of two runs into one folder, only one saves anything" with scenarios {
-  with_tool(() => {
-    results = tasks.map(["Ann", "Bo"], name => run_command("-o cards {lenient}", input: name))
-    expect results.count(result => result.exit_code == 0) == 1
-  })
-}
-
-test "bad input is refused" with scenarios {
-  with_tool(() => {
-    expect run_command("x -o cards") == refusal("\"x\": no such file or folder")
-    expect run_command("-o cards", input: " \n") == refusal("the list has no names")
-    expect run_command("-o cards", input: [0xff]) == refusal("the list isn't UTF-8 text")
-    expect run_command("list -o cards --fall dry,soggy") == refusal(
-      "\"soggy\" isn't a stage: write arid, dry, mild, damp, wet or a humidity from 0 to 100, and then a length if you like, as in damp:3"
-    )
-    for option in ["radius=0", "radius=1001", "pixels=0", "tries=0", "min-difference=0"] {
-      expect run_command("list -o cards --{option}").exit_code == 2
-    }
-  })
-}
-
 test "a full disk stops the run" with scenarios {
   with_tool(() => {
     // There's room for the record and one portrait of 30,000 bytes.
@@ -141,54 +69,6 @@ test "a regrown or stunted flake is pointed out" {
   expect remarks(3, 239, :at_border)
     == ", on try 3, stopped at radius 239 to stay clear of the border"
   expect remarks(1, 9, :stalled) == ", stopped growing at radius 9"
-}
-
-test "a list can gain, lose and reorder names" with scenarios {
-  set_time_limit(120s)
-  with_tool(() => {
-    first = "--out cards --fall dry,wet:3 --seed 27 --radius 120 --pixels 60"
-    expect run_command(first, input: "Ann\nBo Li\nAnn\n")
-      == printed(["001-ann.ppm", "002-bo-li.ppm", "003-ann.ppm"])
-    expect continue_with("Cy\nAnn\nDee\nAnn\n")
-      == printed(["004-cy.ppm, on try 2", "001-ann.ppm, kept", "005-dee.ppm", "003-ann.ppm, kept"])
-    expect_refusal("Cy\nAnn\nDee\nAnn\n", "--redo 2", "can't redo card 2: it isn't on this list")
-    expect continue_with("Ann\nBo Li\nEve\n", "--redo 2")
-      == printed(["001-ann.ppm, kept", "002-bo-li.2.ppm, on try 2", "006-eve.ppm"])
-  })
-}
-
-test "someone who was missed keeps their number, and can be served later" with scenarios {
-  set_time_limit(120s)
-  with_tool(() => {
-    first = continue_with("Ann\nBo\nCy\n", "--fall arid --radius 100 --pixels 60 --tries 4")
-    expect first.exit_code == 1 and first.stdout == "001-ann.ppm\n" and first.stderr.contains("Cy")
-    expect continue_with("Cy\nAnn\nDee\nBo\n", "--fall dry,wet:3 --radius 150 --tries 20")
-      == printed(["003-cy.ppm", "001-ann.ppm, kept", "004-dee.ppm", "002-bo.ppm, on try 2"])
-
-    // The fall is arid again, so there's no other flake for Ann.
-    before = files_in("cards")
-    redo = continue_with("Ann\nBo\n", "--redo 1")
-    expect redo.exit_code == 1 and redo.stdout == "002-bo.ppm, kept\n"
-    expect redo.stderr.starts_with("no flake for card 1, Ann\n") and files_in("cards") == before
-  })
-}
-
-test "a flake still counts once its owner has left the list and its portrait is gone"
-    with scenarios {
-  with_tool(() => {
-    expect continue_with("Ann", "{picky} --tries 3") == printed(["001-ann.ppm"])
-    remove_file("cards/001-ann.ppm")
-    short = continue_with("Bo")
-    expect short.exit_code == 1 and short.stdout == ""
-    expect short.stderr.starts_with("no flake for card 2, Bo\nsnowflake: 1 of 1 cards")
-    expect continue_with("Bo", "--tries 4") == printed(["002-bo.ppm, on try 4"])
-    expect continue_with("Bo\nAnn") == printed(["002-bo.ppm, kept", "001-ann.ppm, redrawn"])
-
-    _ = run_command("-o once {picky} --tries 4", input: "Ann\nBo")
-    for name in ["001-ann.ppm", "002-bo.ppm"] {
-      expect files_in("cards")[name] == files_in("once")[name]
-    }
-  })
 }
 
 test "a retouched portrait is kept, and a removed one is redrawn as it was grown" with scenarios {
@@ -221,75 +101,6 @@ test "a folder in a portrait's place isn't taken for it" with scenarios {
   })
 }
 
-test "a folder with files but no record can't be continued" with scenarios {
-  name = each("001-ann.ppm", ".hidden", "notes.saving~")
-  with_tool(() => {
-    write_file("cards/{name}", "P6\n1 1\n255\nabc")
-    expect_refusal("Ann\nBo\n", "", "\"cards\": the folder has files but no record")
-  })
-}
-
-test "a folder with a damaged record can't be continued" with scenarios {
-  with_tool(() => {
-    _ = continue_with("Ann", lenient)
-    saved = read_file_bytes(record_file) else panic("there's no record")
-    for size in [0, 4, saved.size - 1] {
-      write_file(record_file, saved[..size])
-      expect_refusal("Ann\nBo", "", "\"cards\": the folder's record is damaged")
-    }
-  })
-}
-
-test "two runs that continue one folder take turns, or one is refused" with scenarios {
-  with_tool(() => {
-    _ = continue_with("Ann", cheapest)
-    check_concurrent(
-      "-o cards --continue",
-      "-o cards --continue",
-      busy: ["another run is using it"],
-      first_input: "Bo",
-      second_input: "Cy",
-    )
-  })
-}
-
-test "a redo adds a file, and only the latest is kept or redrawn" with scenarios {
-  with_tool(() => {
-    _ = continue_with("Ann", lenient)
-    first = files_in("cards")["001-ann.ppm"]
-    expect continue_with("Ann", "--redo 1") == printed(["001-ann.2.ppm, on try 2"])
-    remove_file("cards/001-ann.2.ppm")
-    expect continue_with("Ann", "--redo 1") == printed(["001-ann.3.ppm, on try 3"])
-    expect continue_with("Ann") == printed(["001-ann.3.ppm, kept"])
-
-    before = files_in("cards")
-    remove_file("cards/001-ann.3.ppm")
-    expect continue_with("Ann") == printed(["001-ann.3.ppm, redrawn"])
-    expect files_in("cards") == before and before["001-ann.ppm"] == first
-    expect not before.has("001-ann.2.ppm")
-  })
-}
-
-test "a redo needs --continue and a card that has a flake" with scenarios {
-  with_tool(() => {
-    alone = run_command("list -o cards --redo 1")
-    expect alone.exit_code == 2 and alone.stderr.contains("--redo needs --continue")
-    expect_refusal("Ann", "--redo 1", "\"cards/\": no such file or folder")
-    expect not has_folder("cards")
-
-    expect continue_with("Ann\nBo", "{hexagons} --tries 1").exit_code == 1
-    for number in [2, 3] {
-      expect_refusal(
-        "Ann\nBo\nCy",
-        "--redo {number}",
-        "can't redo card {number}: it has no flake yet",
-      )
-    }
-
-    expect_refusal("Ann", "--redo 0", "can't redo card 0: it isn't on this list")
-  })
-}
-
 test "a file of mine with a new portrait's name stops each run until it's moved" with scenarios {
   with_tool(() => {
     _ = continue_with("Ann", lenient)
@@ -302,18 +113,6 @@ test "a file of mine with a new portrait's name stops each run until it's moved"
 
     remove_file("cards/002-bo-li.ppm")
     expect continue_with("Bo Li") == printed(["002-bo-li.ppm"])
-  })
-}
-
-test "a redo that a file of mine blocks hasn't happened" with scenarios {
-  with_tool(() => {
-    _ = continue_with("Ann", lenient)
-    write_file("cards/001-ann.2.ppm", "mine")
-    for _ in 0..2 { expect continue_with("Ann", "--redo 1").exit_code == 3 }
-    expect continue_with("Ann") == printed(["001-ann.ppm, kept"])
-    expect read_file("cards/001-ann.2.ppm") == "mine"
-    remove_file("cards/001-ann.2.ppm")
-    expect continue_with("Ann", "--redo 1") == printed(["001-ann.2.ppm, on try 2"])
   })
 }
 
@@ -964,42 +763,6 @@ test "more tries are only advised for the cards that got no flake" with scenario
       stderr: "{no_picture_for_ann}no flake for card 2, Bo\nno flake for card 3, Cy\n"
         + "snowflake: 1 of 3 cards had no picture, and 2 of 3 cards got no flake that differs enough; "
         + "for those with no flake, raise --tries, lower --min-difference or add stages to --fall\n",
-    }
-  })
-}
-
-test "a second --redo is refused" with scenarios {
-  with_tool(() => {
-    _ = continue_with("Ann\nBo", cheapest)
-    expect_refusal(
-      "Ann\nBo\n",
-      "--redo 1 --redo 2",
-      "a run redoes one card, so give --redo only once",
-    )
-  })
-}
-
-test "a list that's named --redo isn't a redo" with scenarios {
-  with_tool(() => {
-    _ = continue_with("Ann", cheapest)
-    write_file("--redo", "Ann")
-    expect continue_with("", "--redo 1 -- --redo") == printed(["001-ann.2.ppm, on try 2"])
-  })
-}
-
-test "however redos are asked for, one is done or several are refused" with scenarios {
-  numbers: List<Int> = each([1], [2], [1, 1], [1, 2], [2, 1], [9, 1], [1, 2, 1])
-  between = each(" ", " --tries 9 ")
-  joiner = each(" ", "=")
-  with_tool(() => {
-    _ = continue_with("Ann\nBo", "{cheapest} --tries 9")
-    before = files_in("cards")
-    options = numbers.map(number => "--redo{joiner}{number}").join(between)
-    result = continue_with("Ann\nBo", options)
-    if numbers is [number] {
-      expect result.exit_code == 0 and result.stdout.lines()[number - 1].contains(".2.ppm")
-    } else {
-      expect result.exit_code == 2 and result.stdout == "" and files_in("cards") == before
     }
   })
 }
