@@ -2,55 +2,11 @@
 import random { Rng }
 import sim
 import server/scenarios {
-  CommandResult, main_host, read_file, read_file_bytes, remove_file, run_command, write_file,
+  main_host, read_file, read_file_bytes, remove_file, run_command, write_file,
 }
 import ./command/helpers {
-  Files, cheapest, continue_with, files_in, has_folder, hexagons, lenient, link, picky,
-  portraits_in, printed, realistic, record_file, refusal, with_tool,
-}
-
-test "a shortfall names everyone who got no flake" with scenarios {
-  with_tool(() => {
-    expect run_command("-o cards {hexagons} --tries 2", input: "Ann\nBo\nCy") == CommandResult {
-      exit_code: 1,
-      stdout: "001-ann.ppm\n",
-      stderr: "no flake for card 2, Bo\nno flake for card 3, Cy\n"
-        + "snowflake: 2 of 3 cards got no flake that differs enough; "
-        + "raise --tries, lower --min-difference or add stages to --fall\n",
-    }
-
-    expect read_file_bytes("cards/002-bo.ppm") is none
-  })
-}
-
-test "a name can't hide the report of a shortfall" with scenarios {
-  with_tool(() => {
-    // This code tells a terminal to conceal all that follows.
-    list = "Ann\n\u{1b}[8mBo\nCy"
-    result = run_command("-o cards {hexagons} --tries 1", input: list)
-    expect result.stderr.starts_with("no flake for card 2, \\x1b[8mBo\nno flake for card 3, Cy\n")
-  })
-}
-
-test "a flake that's too like an earlier one is regrown, up to --tries times" with scenarios {
-  with_tool(() => {
-    served = printed(["001-ann.ppm", "002-bo.ppm, on try 4"])
-    expect run_command("-o four {picky} --tries 4", input: "Ann\nBo") == served
-    expect run_command("-o nine {picky} --tries 9", input: "Ann\nBo") == served
-
-    // With one try fewer, Bo goes without, and the next card is still served.
-    short = run_command("-o three {picky} --tries 3", input: "Ann\nBo\nCy")
-    expect short.exit_code == 1 and short.stdout == "001-ann.ppm\n003-cy.ppm, on try 3\n"
-    expect short.stderr.starts_with("no flake for card 2, Bo\nsnowflake: 1 of 3 cards")
-    expect read_file_bytes("three/002-bo.ppm") is none
-    expect read_file_bytes("three/003-cy.ppm") is not none
-
-    // Alone, Bo gets the flake that was refused.
-    expect run_command("-o alone {picky}", input: "Bo") == printed(["001-bo.ppm"])
-    regrown = read_file_bytes("four/002-bo.ppm") else panic("Bo has no portrait")
-    expect read_file_bytes("nine/002-bo.ppm") == regrown
-    expect read_file_bytes("alone/001-bo.ppm") is some(refused) and refused != regrown
-  })
+  Files, cheapest, continue_with, files_in, lenient, link, portraits_in, printed, record_file,
+  refusal, with_tool,
 }
 
 test "a full disk stops the run" with scenarios {
@@ -69,51 +25,6 @@ test "a regrown or stunted flake is pointed out" {
   expect remarks(3, 239, :at_border)
     == ", on try 3, stopped at radius 239 to stay clear of the border"
   expect remarks(1, 9, :stalled) == ", stopped growing at radius 9"
-}
-
-test "a retouched portrait is kept, and a removed one is redrawn as it was grown" with scenarios {
-  with_tool(() => {
-    other = "--fall wet --seed 5 --radius 30"
-    _ = continue_with("Ann", lenient)
-    _ = continue_with("Bo", other)
-    write_file("cards/001-ann.ppm", "retouched")
-    before = files_in("cards")
-    lines = printed(["001-ann.ppm, kept", "002-bo.ppm, redrawn"])
-
-    remove_file("cards/002-bo.ppm")
-    expect continue_with("Ann\nBo", "--fall arid --seed 9 --radius 5 --min-difference 100") == lines
-    expect files_in("cards") == before
-
-    remove_file("cards/002-bo.ppm")
-    expect continue_with("Ann\nBo", "--pixels 20") == lines
-    _ = run_command("-o large {other} --pixels 20", input: "Bo")
-    expect files_in("cards")["002-bo.ppm"] == files_in("large")["001-bo.ppm"]
-  })
-}
-
-test "a folder in a portrait's place isn't taken for it" with scenarios {
-  with_tool(() => {
-    _ = continue_with("Ann", lenient)
-    remove_file("cards/001-ann.ppm")
-    write_file("cards/001-ann.ppm/notes", "mine")
-    result = continue_with("Ann")
-    expect result.exit_code == 3 and result.stdout == ""
-  })
-}
-
-test "a file of mine with a new portrait's name stops each run until it's moved" with scenarios {
-  with_tool(() => {
-    _ = continue_with("Ann", lenient)
-    write_file("cards/002-bo-li.ppm", "mine")
-    for _ in 0..2 {
-      result = continue_with("Ann\nBo Li\nCy")
-      expect result.exit_code == 3 and result.stdout == "001-ann.ppm, kept\n"
-      expect result.stderr.contains("002-bo-li.ppm") and read_file("cards/002-bo-li.ppm") == "mine"
-    }
-
-    remove_file("cards/002-bo-li.ppm")
-    expect continue_with("Bo Li") == printed(["002-bo-li.ppm"])
-  })
 }
 
 test "wherever a first run is stopped, continuing ends with the same cards" with scenarios {
@@ -192,134 +103,6 @@ test "wherever the run after a kill is stopped, a draft isn't counted as given" 
     expect continue_with("Ann").exit_code == 3
     remove_file("cards/001-ann.ppm")
     expect continue_with("Ann") == printed(["001-ann.ppm"])
-  })
-}
-
-const shades = [
-  ("midnight", [0x07, 0x0f, 0x2e]),
-  ("glacier", [0x05, 0x22, 0x38]),
-  ("twilight", [0x14, 0x0c, 0x38]),
-  ("aurora", [0x0b, 0x12, 0x38]),
-  ("cranberry", [0x22, 0x0a, 0x2c]),
-  ("sapphire", [0x0b, 0x0f, 0x45]),
-]
-
-// Names the filter of a 60-pixel portrait, whose darkest corner has all but faded to its shade.
-fn filter_of(picture: [u8]) -> Text {
-  bottom_row = picture.last_items(3 * 60)
-  (left, right) = (bottom_row.first_items(3), bottom_row.last_items(3))
-  corner = if left[2] < right[2] { left } else { right }
-  nearest = shades.min_by(((_, shade)) => [0, 1, 2].sum(at => (Int(corner[at]) - shade[at]).abs()))
-    else panic("there are six shades")
-  nearest.0
-}
-
-// The portraits' filters, in order of their files' names.
-fn filters_in(name: Str) -> List<Text> {
-  portraits = portraits_in(name)
-  portraits.keys().sorted().map(file => filter_of(portraits[file]))
-}
-
-test "the first run's colors are the default, and later ones are for one run" with scenarios {
-  set_time_limit(120s)
-  with_tool(() => {
-    expect run_command("--out cards {realistic} --colors cranberry", input: "Ann\nBo Li\nCy\nDee\n")
-      == printed(["001-ann.ppm", "002-bo-li.ppm", "003-cy.ppm, on try 2", "004-dee.ppm"])
-    expect continue_with("Eve\n", "--colors sapphire") == printed(["005-eve.ppm"])
-    expect continue_with("Ann\nBo Li\nCy\nDee\nFay\n") == printed([
-      "001-ann.ppm, kept",
-      "002-bo-li.ppm, kept",
-      "003-cy.ppm, kept",
-      "004-dee.ppm, kept",
-      "006-fay.ppm",
-    ])
-    expect filters_in("cards")
-      == ["cranberry", "cranberry", "cranberry", "cranberry", "sapphire", "cranberry"]
-    expect continue_with("Bo Li\n", "--redo 2 --colors glacier")
-      == printed(["002-bo-li.2.ppm, on try 2"])
-    expect filter_of(files_in("cards")["002-bo-li.2.ppm"]) == "glacier"
-  })
-}
-
-test "mixed colors are the default" with scenarios {
-  set_time_limit(120s)
-  with_tool(() => {
-    list = "Ann\nBo Li\nCy\nDee\n"
-    expect run_command("--out cards {realistic} --colors mixed", input: list)
-      == printed(["001-ann.ppm", "002-bo-li.ppm", "003-cy.ppm, on try 2", "004-dee.ppm"])
-    _ = run_command("--out plain {realistic}", input: list)
-    expect files_in("cards") == files_in("plain")
-  })
-}
-
-test "each choice gives its own filter, and changes nothing else" with scenarios {
-  set_time_limit(120s)
-  with_tool(() => {
-    options = "--fall mild,wet:2 --radius 48 --pixels 60 --min-difference 5 --tries 2"
-    list = "Ann\nBo\n".repeat(10)
-    usual = run_command("-o mixed {options}", input: list)
-    mixed = portraits_in("mixed")
-
-    // Some cards are regrown, some go without, and every filter comes up by chance.
-    expect usual.exit_code == 1 and usual.stdout.contains("on try 2")
-    expect Set.of(filters_in("mixed")).size == 6
-
-    for (name, _) in shades {
-      expect run_command("-o {name} {options} --colors {name}", input: list) == usual
-      expect filters_in(name) == List<Text>.filled(mixed.size, name)
-      for file, picture in portraits_in(name) {
-        expect (picture == mixed[file]) == (filter_of(mixed[file]) == name)
-      }
-    }
-  })
-}
-
-test "colors don't make two hexagons differ" with scenarios {
-  with_tool(() => {
-    arid = "--out cards --fall arid --radius 40 --pixels 60 --tries 3"
-    first = run_command("{arid} --colors aurora", input: "Ann\nBo Li\n")
-    expect first.exit_code == 1 and first.stdout == "001-ann.ppm\n"
-    expect first.stderr.starts_with("no flake for card 2, Bo Li\n")
-    expect continue_with("Ann\nBo Li\n", "--colors cranberry")
-      == CommandResult { ..first, stdout: "001-ann.ppm, kept\n" }
-  })
-}
-
-test "a card is kept or redrawn in its own colors, whatever this run's are" with scenarios {
-  options = each("", "--colors mixed", "--colors aurora")
-  with_tool(() => {
-    _ = continue_with("Ann", "{lenient} --colors cranberry")
-    _ = continue_with("Bo", "--colors mixed")
-    _ = continue_with("Cy", "--colors sapphire")
-    _ = continue_with("Cy", "--redo 3 --colors glacier")
-    before = files_in("cards")
-    files = ["001-ann.ppm", "002-bo.ppm", "003-cy.2.ppm"]
-    expect continue_with("Ann\nBo\nCy", options)
-      == printed(["001-ann.ppm, kept", "002-bo.ppm, kept", "003-cy.2.ppm, kept"])
-    expect files_in("cards") == before
-
-    for file in files { remove_file("cards/{file}") }
-    expect continue_with("Ann\nBo\nCy", options)
-      == printed(["001-ann.ppm, redrawn", "002-bo.ppm, redrawn", "003-cy.2.ppm, redrawn"])
-    expect files_in("cards") == before
-  })
-}
-
-test "other colors are refused, and the refusal and the help list the choices" with scenarios {
-  with_tool(() => {
-    choices = "midnight, glacier, twilight, aurora, cranberry, sapphire, mixed"
-    for option in [
-      "--colors Cranberry",
-      "--colors midnight,glacier",
-      "--colors cran",
-      "--colors=",
-    ] {
-      expect run_command("--out cards {option}", input: "Ann\n")
-        == refusal("--colors has to be one of {choices} (see --help)")
-    }
-
-    expect not has_folder("cards")
-    expect run_command("--help").stdout.contains(choices)
   })
 }
 
@@ -683,86 +466,5 @@ test "beside an earlier build's draft, a flake counts if its portrait is there" 
     write_file("cards/.snowflake-draft-1~", "P6")
     if has_portrait { write_file("cards/001-ann.ppm", "retouched") }
     expect continue_with("Ann") == printed([line])
-  })
-}
-
-test "an empty portrait is reported and left alone, and removing it allows a redraw"
-    with scenarios {
-  with_tool(() => {
-    _ = continue_with("Ann\nBo", lenient)
-    write_file("cards/001-ann.ppm", "")
-    expect continue_with("Ann\nBo\nEve") == CommandResult {
-      exit_code: 1,
-      stdout: "002-bo.ppm, kept\n003-eve.ppm\n",
-      stderr: "{no_picture_for_ann}snowflake: 1 of 3 cards had no picture\n",
-    }
-
-    expect read_file("cards/001-ann.ppm") == ""
-    remove_file("cards/001-ann.ppm")
-    expect continue_with("Ann") == printed(["001-ann.ppm, redrawn"])
-  })
-}
-
-const no_picture_for_ann = "no picture for card 1, Ann: 001-ann.ppm is empty, or a link that leads "
-  + "to no picture; removing it allows a redraw\n"
-
-// What a portrait's name, or a link there, may lead to.
-table Target   | path: Str                 | is_picture: Bool {
-  picture      | "/here/cards/mine"        | true
-  far_picture  | "/here/other/mine"        | true
-  empty        | "/here/cards/empty"       | false
-  far_empty    | "/here/other/empty"       | false
-  missing      | "/here/cards/missing"     | false
-  far_missing  | "/here/gone/missing"      | false
-  below_a_file | "/here/cards/mine/x"      | false
-  folder       | "/here/other"             | false
-  device       | "/dev/null"               | false
-  itself       | "/here/cards/001-ann.ppm" | false
-}
-
-test "a card is only kept if its portrait's name leads to a file with something in it"
-    with scenarios {
-  target = each(Target.all)
-  is_indirect = each(false, true)
-  with_tool(() => {
-    _ = continue_with("Ann\nBo", cheapest)
-    for place in ["cards", "other"] {
-      write_file("{place}/mine", "x")
-      write_file("{place}/empty", "")
-    }
-
-    remove_file("cards/001-ann.ppm")
-    link(system.any_path(target.path), if is_indirect { "cards/step" } else { "cards/001-ann.ppm" })
-    if is_indirect { link("step", "cards/001-ann.ppm") }
-
-    before = files_in("cards")
-    expect continue_with("Ann\nBo")
-      == if target.is_picture {
-        printed(["001-ann.ppm, kept", "002-bo.ppm, kept"])
-      } else {
-        CommandResult {
-          exit_code: 1,
-          stdout: "002-bo.ppm, kept\n",
-          stderr: "{no_picture_for_ann}snowflake: 1 of 2 cards had no picture\n",
-        }
-      }
-
-    expect files_in("cards") == before
-    expect continue_with("Bo") == printed(["002-bo.ppm, kept"])
-    expect continue_with("Ann", "--redo 1") == printed(["001-ann.2.ppm, on try 2"])
-    expect continue_with("Ann") == printed(["001-ann.2.ppm, kept"])
-  })
-}
-
-test "more tries are only advised for the cards that got no flake" with scenarios {
-  with_tool(() => {
-    _ = continue_with("Ann", "{hexagons} --tries 1")
-    write_file("cards/001-ann.ppm", "")
-    expect continue_with("Ann\nBo\nCy") == CommandResult {
-      exit_code: 1,
-      stderr: "{no_picture_for_ann}no flake for card 2, Bo\nno flake for card 3, Cy\n"
-        + "snowflake: 1 of 3 cards had no picture, and 2 of 3 cards got no flake that differs enough; "
-        + "for those with no flake, raise --tries, lower --min-difference or add stages to --fall\n",
-    }
   })
 }

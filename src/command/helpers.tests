@@ -37,6 +37,10 @@ pub fn refusal(message: Str) -> CommandResult {
   CommandResult { exit_code: 2, stderr: "snowflake: {message}\n" }
 }
 
+pub const no_picture_for_ann =
+  "no picture for card 1, Ann: 001-ann.ppm is empty, or a link that leads "
+    + "to no picture; removing it allows a redraw\n"
+
 // Expects that continuing "cards" is refused, and changes nothing.
 pub fn expect_refusal(list: Str, options: Str, message: Str) {
   before = files_in("cards")
