@@ -1,11 +1,10 @@
 // These tests run the real main on a simulated machine.
-import sim
 import server/scenarios {
   main_host, read_file, read_file_bytes, remove_file, run_command, write_file,
 }
 import ./command/helpers {
-  Files, cheapest, continue_with, files_in, lenient, link, portraits_in, printed, record_file,
-  refusal, with_tool,
+  Files, cheapest, continue_with, continue_with_pause, files_in, lenient, link, operation_limit,
+  portraits_in, printed, record_file, refusal, with_tool,
 }
 
 test "a full disk stops the run" with scenarios {
@@ -155,7 +154,7 @@ fn Upheaval.happen(self) {
 test "whenever its folder is taken away, a run stops and changes no other" with scenarios {
   set_time_limit(120s)
   upheaval = each(Upheaval.all)
-  operation = each(1..=80)
+  operation = each(1..=operation_limit)
   with_tool(() => {
     // The run has a leftover to remove, a portrait to redraw and a flake to give.
     _ = run_command("-o {upheaval.own} {cheapest}", input: "Ann")
@@ -165,18 +164,12 @@ test "whenever its folder is taken away, a run stops and changes no other" with 
     for name in [upheaval.own, "theirs"] { write_file("{name}/.snowflake-draft-7~", "P6") }
     (own, theirs) = (files_in(upheaval.own), files_in("theirs"))
 
-    (result, paused) = sim.pause_at_file_operation(
-      operation,
-      1m,
-      () => continue_with("Ann\nBo", cheapest),
-      _ => {
-        so_far = files_in(upheaval.own)
-        upheaval.happen()
-        so_far
-      },
-    )
+    (result, paused) = continue_with_pause("Ann\nBo", cheapest, operation, () => {
+      so_far = files_in(upheaval.own)
+      upheaval.happen()
+      so_far
+    })
 
-    if operation == 80 { expect paused is none }  // So no operation was left out.
     so_far = paused else return
     if so_far == own and result.exit_code != 3 {
       // It hadn't yet opened its folder, so it goes by whatever has the name now.
@@ -224,19 +217,12 @@ fn reset_to(files: Files) {
 
 // What a run for Ann leaves of `start` if it's killed at each point in turn, and last if it isn't.
 fn states_after_kills(start: Files, options: Str) -> List<Files> {
-  var states = List<Files>(), operation = 1
-  loop {
+  var states = List<Files>()
+  for operation in 1..=operation_limit {
     reset_to(start)
-    (_, paused) = sim.pause_at_file_operation(
-      operation,
-      1m,
-      () => continue_with("Ann", options),
-      _ => files_in("cards"),
-    )
-
+    (_, paused) = continue_with_pause("Ann", options, operation, () => files_in("cards"))
     states.push(paused else files_in("cards"))
     if paused is none { break }
-    operation += 1
   }
 
   // Most operations change nothing, but a leftover's name can differ from run to run.
@@ -286,17 +272,10 @@ test "wherever a run and its repeat are killed, a backup of both knows what was 
 
 test "a backup that was begun during a run, and finished after it, knows what was given"
     with scenarios {
-  operation = each(1..=80)
+  operation = each(1..=operation_limit)
   fate = each(Fate.all)
   with_tool(() => {
-    (_, paused) = sim.pause_at_file_operation(
-      operation,
-      1m,
-      () => continue_with("Ann", cheapest),
-      _ => files_in("cards"),
-    )
-
-    if operation == 80 { expect paused is none }  // So no operation was left out.
+    (_, paused) = continue_with_pause("Ann", cheapest, operation, () => files_in("cards"))
     original = files_in("cards")
     reset_to(paused else return)
     copy_in(original)

@@ -1,6 +1,7 @@
 // What the tests of the whole command share. They run the real main on a simulated machine, and
 // most of them work in its folder "cards".
 import file_details
+import sim
 import server/scenarios { CommandResult, main_host, run_command }
 import ../main
 
@@ -28,6 +29,24 @@ pub fn with_tool(scene: fn()) {
 
 pub fn continue_with(list: Str, options: Str = "") -> CommandResult {
   run_command("--out cards --continue {options}", input: list)
+}
+
+// No run that a test pauses gets as far as this file operation. So a test that pauses it before
+// each one up to here has tried them all.
+pub const operation_limit = 80
+
+// Continues "cards", and calls `meanwhile` just before the run's file operation of this number.
+// Returns both results, of which the second is none if the run ended sooner.
+pub fn continue_with_pause(
+  list: Str,
+  options: Str,
+  operation: Int,
+  meanwhile: concurrent fn() -> Files,
+) -> (CommandResult, Files?) {
+  (result, seen) =
+    sim.pause_at_file_operation(operation, 1m, () => continue_with(list, options), _ => meanwhile())
+  if operation == operation_limit { expect seen is none }
+  (result, seen)
 }
 
 // The result of a run that went well.
