@@ -1,102 +1,8 @@
-// These tests run the real main on a simulated machine.
-import server/scenarios { remove_file, write_file }
-import ./command/helpers {
-  Files, cheapest, continue_with, continue_with_pause, files_in, lenient, operation_limit, printed,
-  with_tool,
-}
+// The tests of the whole command are in command/, a file for each subject.
 
 test "a regrown or stunted flake is pointed out" {
   expect remarks(1, 240, :full_grown) == ""
   expect remarks(3, 239, :at_border)
     == ", on try 3, stopped at radius 239 to stay clear of the border"
   expect remarks(1, 9, :stalled) == ", stopped growing at radius 9"
-}
-
-test "a backup that still has a killed run's draft knows the flake that came later" with scenarios {
-  (options, file, draft) = each(("--redo 2", "002-bo.2.ppm", 3), ("", "002-bo.ppm", 2))
-  with_tool(() => {
-    _ = continue_with(if options == "" { "Ann" } else { "Ann\nBo" }, lenient)
-    expect continue_with("Ann\nBo", options).exit_code == 0
-    write_file("cards/.snowflake-draft-{draft}~", files_in("cards")[file])
-    expect continue_with("Ann\nBo") == printed(["001-ann.ppm, kept", "{file}, kept"])
-  })
-}
-
-// Copies the files over those in "cards", as `cp -r` does.
-fn copy_in(files: Files) {
-  for name, contents in files { write_file("cards/{name}", contents) }
-}
-
-fn reset_to(files: Files) {
-  for name, _ in files_in("cards") { remove_file("cards/{name}") }
-  copy_in(files)
-}
-
-// What a run for Ann leaves of `start` if it's killed at each point in turn, and last if it isn't.
-fn states_after_kills(start: Files, options: Str) -> List<Files> {
-  var states = List<Files>()
-  for operation in 1..=operation_limit {
-    reset_to(start)
-    (_, paused) = continue_with_pause("Ann", options, operation, () => files_in("cards"))
-    states.push(paused else files_in("cards"))
-    if paused is none { break }
-  }
-
-  // Most operations change nothing, but a leftover's name can differ from run to run.
-  states.dedup_by(files => files.map((name, contents) => (name.ends_with(".ppm"), contents.size)))
-  states
-}
-
-// What I do to a portrait, and what a later run should say of it.
-table Fate  | remark: Str {
-  untouched | "kept"
-  retouched | "kept"
-  removed   | "redrawn"
-}
-
-fn Fate.befall(self, file: Str) {
-  match self {
-    :untouched => {}
-    :retouched => write_file("cards/{file}", "retouched")
-    :removed => remove_file("cards/{file}")
-  }
-}
-
-test "wherever a run and its repeat are killed, a backup of both knows what was given"
-    with scenarios {
-  set_time_limit(120s)
-  options = each(cheapest, "--redo 1 --tries 20")
-  with_tool(() => {
-    if options != cheapest { _ = continue_with("Ann", cheapest) }
-    for backup in states_after_kills(files_in("cards"), options) {
-      for original in states_after_kills(backup, options) {
-        latest =
-          ["001-ann.ppm", "001-ann.2.ppm", "001-ann.3.ppm"].last_where(file => original.has(file))
-        for fate in Fate.all {
-          reset_to(backup)
-          copy_in(original)
-          if latest is some(file) {
-            fate.befall(file)
-            expect continue_with("Ann", cheapest) == printed(["{file}, {fate.remark}"])
-          } else {
-            expect continue_with("Ann", cheapest) == printed(["001-ann.ppm"])
-          }
-        }
-      }
-    }
-  })
-}
-
-test "a backup that was begun during a run, and finished after it, knows what was given"
-    with scenarios {
-  operation = each(1..=operation_limit)
-  fate = each(Fate.all)
-  with_tool(() => {
-    (_, paused) = continue_with_pause("Ann", cheapest, operation, () => files_in("cards"))
-    original = files_in("cards")
-    reset_to(paused else return)
-    copy_in(original)
-    fate.befall("001-ann.ppm")
-    expect continue_with("Ann") == printed(["001-ann.ppm, {fate.remark}"])
-  })
 }
