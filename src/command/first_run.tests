@@ -41,6 +41,10 @@ test "bad input is refused" with scenarios {
     expect run_command("list -o cards --fall dry,soggy") == refusal(
       "\"soggy\" isn't a stage: write arid, dry, mild, damp, wet or a humidity from 0 to 100, and then a length if you like, as in damp:3"
     )
+    bad_stage = run_command("-o cards --fall dry,soggy:2", input: "Ann\n")
+    expect bad_stage.exit_code == 2
+      and bad_stage.stdout == ""
+      and bad_stage.stderr.contains("soggy")
     for option in ["radius=0", "radius=1001", "pixels=0", "tries=0", "min-difference=0"] {
       expect run_command("list -o cards --{option}").exit_code == 2
     }
