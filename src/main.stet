@@ -2,103 +2,21 @@
 import cli
 import io
 import system
-import ./album { MinDifference }
+import ./album
 import ./cards { Card }
-import ./fall { Fall }
+import ./exits { bad_input, unfinished }
+import ./fall
 import ./folder { Folder }
 import ./growth { Ending }
-import ./microscope { Colors }
+import ./options { Options, default_settings, refuse_second_redo }
 import ./outline { Outline, percent_apart }
 import ./portrait
 import ./record { Gift, Pixels, Record, Settings, is_enrolled }
-import ./snowfall { Flake, Order, Snowfall, Tries }
-
-// The upper limit keeps a slip of the finger from taking all of the machine's memory.
-type Radius = Int where 1 <= it <= 1000
-
-// Grows a different snowflake for each name on a list, and saves its portrait as a PPM picture.
-data Options {
-  list: cli.File?,  // one name on each line; without it, standard input is read
-  out: cli.File,  // the folder for the portraits, which has to be new or empty unless you continue
-  // keep the folder's cards and add what's missing; its first run's options are the defaults
-  continues: Bool,
-  redo: Int?,  // with --continue, give the card with this number another flake
-  // stages of AIR or AIR:LENGTH, where AIR is arid, dry, mild, damp, wet or a humidity from 0 to
-  // 100 (dry,damp:2,dry,wet:2,35 by default)
-  fall: Text?,
-  seed: Int?,                      // another seed gives other flakes (1 by default)
-  min_difference: MinDifference?,  // how much a new outline has to differ (15 by default)
-  tries: Tries?,                   // the most flakes to grow for a card (100 by default)
-  radius: Radius?,                 // a larger crystal is finer, and takes longer (240 by default)
-  pixels: Pixels?,                 // the width and height of a portrait (1200 by default)
-  colors: Colors?,                 // the color filter for new flakes (mixed by default)
-} where redo is none or continues, "--redo needs --continue"
-
-Options is cli.Cli {
-  list as "LIST",
-  out as "-o --out FOLDER",
-  continues as "--continue",
-  fall as "--fall STAGES",
-  min_difference as "--min-difference PERCENT",
-  radius as "--radius CELLS",
-  colors as "--colors NAME"
-}
-
-const default_settings = Settings {
-  order: Order {
-    fall: fall.parse("dry,damp:2,dry,wet:2,35"),
-    seed: 1,
-    radius: 240,
-    min_difference: 15,
-    tries: 100,
-    colors: :mixed,
-  },
-  pixels: 1200,
-}
-
-// `stages` is what --fall says.
-fn Options.settings(self, stages: Fall?, defaults: Settings) -> Settings {
-  Settings {
-    order: Order {
-      fall: stages else defaults.order.fall,
-      seed: @seed else defaults.order.seed,
-      radius: @radius else defaults.order.radius,
-      min_difference: @min_difference else defaults.order.min_difference,
-      tries: @tries else defaults.order.tries,
-      colors: @colors else defaults.order.colors,
-    },
-    pixels: @pixels else defaults.pixels,
-  }
-}
-
-table Exit   | code: u8 {
-  shortfall  | 1
-  bad_input  | 2
-  unfinished | 3
-}
-
-type Failure { exit: Exit, message: Text }
-
-fn bad_input(message: Str) -> Failure { Failure { exit: :bad_input, message } }
-
-fn unfinished(reason: Str) -> Failure {
-  Failure { exit: :unfinished, message: "stopped before the work was done: {reason}" }
-}
+import ./snowfall { Flake, Order, Snowfall }
 
 // If a folder has been taken away, that's the reason to give for whatever else has failed in it.
 fn check_in_place(out: Folder) {
   out.check_in_place() catch e { fail unfinished("{e}") }
-}
-
-// std/cli keeps only an option's last value, and for a List its help would say "can be repeated".
-fn count_redos() -> Int {
-  var count = 0
-  for argument in Env.args() {
-    if argument == "--" { break }
-    if argument.cut('=').0 == "--redo" { count += 1 }
-  }
-
-  count
 }
 
 fn read_cards(list: Path?) -> List<Card> {
@@ -106,10 +24,6 @@ fn read_cards(list: Path?) -> List<Card> {
   found = cards.from_list(bytes.utf8() else fail bad_input("the list isn't UTF-8 text"))
   if found.is_empty() { fail bad_input("the list has no names") }
   found
-}
-
-fn read_fall(stages: Text?) -> Fall? {
-  fall.parse(try stages) catch e { fail bad_input("{e}") }
 }
 
 // Returns none for a first run.
@@ -433,11 +347,8 @@ fn run(options: Options) {
       }
   }
 
-  if count_redos() > 1 {
-    fail bad_input("a run redoes one card, so give --redo only once")
-  }
-
-  stages = read_fall(options.fall)
+  refuse_second_redo()
+  stages = options.stages()
   listed = read_cards(options.list?.path())
   out = folder.reserve(options.out.path(), may_create: options.redo is none) catch e {
     fail bad_input("{e}")
@@ -459,7 +370,7 @@ fn run(options: Options) {
   }
 
   if shortfall.missed > 0 or shortfall.blank > 0 {
-    fail Failure { exit: :shortfall, message: shortfall.summary(list.size) }
+    fail exits.shortfall(shortfall.summary(list.size))
   }
 }
 
