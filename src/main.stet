@@ -7,11 +7,11 @@ import ./cards { Card }
 import ./exits { bad_input, unfinished }
 import ./fall
 import ./folder { Folder }
-import ./growth { Ending }
 import ./options { Options, default_settings, refuse_second_redo }
 import ./outline { Outline, percent_apart }
 import ./portrait
 import ./record { Gift, Pixels, Record, Settings, is_enrolled }
+import ./report { Shortfall }
 import ./snowfall { Flake, Order, Snowfall }
 
 // If a folder has been taken away, that's the reason to give for whatever else has failed in it.
@@ -58,12 +58,12 @@ fn keep_portrait(out: Folder, gift: Gift, pixels: Pixels) {
     Folder.has_portrait(_, gift) returned true or io.Folder.save_new returned _
   }
 
-  if out.has_portrait(gift) { return io.write_stdout("{gift.file_name}, kept\n") }
+  if out.has_portrait(gift) { return report.kept(gift) }
 
   flake =
     gift.order.flake_of(gift.card, gift.attempt) else panic("a gift is one of its order's tries")
   out.restore(gift, portrait.ppm(flake.crystal, flake.lamp, pixels))
-  io.write_stdout("{gift.file_name}, redrawn\n")
+  report.redrawn(gift)
 }
 
 fn save_portrait(out: Folder, settings: Settings, edit record: Record, card: Card, flake: Flake) {
@@ -101,60 +101,13 @@ fn save_portrait(out: Folder, settings: Settings, edit record: Record, card: Car
   }
 
   out.give(edit record, gift, portrait.ppm(flake.crystal, flake.lamp, settings.pixels))
-  io.write_stdout(
-    "{gift.file_name}{remarks(flake.attempt, flake.crystal.radius(), flake.ending)}\n"
-  )
-}
-
-fn remarks(attempt: Int, radius: Int, ending: Ending) -> Text {
-  var text = ""
-  if attempt > 1 { text.add(", on try {attempt}") }
-  match ending {
-    :full_grown => {}
-    :at_border => text.add(", stopped at radius {radius} to stay clear of the border")
-    :stalled => text.add(", stopped growing at radius {radius}")
-  }
-
-  text
-}
-
-fn report_miss(card: Card) {
-  claim any io.print_error(line) returned _ {
-    line == "no flake for card {card.number}, {system.unquoted_line(card.name)}"
-  }
-
-  io.print_error("no flake for card {card.number}, {system.unquoted_line(card.name)}")
-}
-
-fn report_blank(gift: Gift) {
-  claim any io.print_error(line) returned _ {
-    line.starts_with(
-      "no picture for card {gift.card.number}, {system.unquoted_line(gift.card.name)}: "
-    )
-  }
-
-  io.print_error(
-    "no picture for card {gift.card.number}, {system.unquoted_line(gift.card.name)}: "
-      + "{gift.file_name} is empty, or a link that leads to no picture; removing it allows a redraw"
-  )
-}
-
-// The numbers of cards that needed a flake and got none, and whose portraits are blank.
-type Shortfall { missed: Int, blank: Int }
-
-fn Shortfall.summary(self, total: Int) -> Text {
-  blank = "{@blank} of {total} cards had no picture"
-  missed = "{@missed} of {total} cards got no flake that differs enough"
-  advice = "raise --tries, lower --min-difference or add stages to --fall"
-  if @missed == 0 { return blank }
-  if @blank == 0 { return "{missed}; {advice}" }
-  "{blank}, and {missed}; for those with no flake, {advice}"
+  report.given(gift, flake)
 }
 
 spec fn cards_served() -> Int { keep_portrait.calls.size + save_portrait.calls.size }
 
 spec fn cards_settled() -> Int {
-  cards_served() + report_miss.calls.size + report_blank.calls.size
+  cards_served() + report.no_flake.calls.size + report.no_picture.calls.size
 }
 
 // `earlier` has the flakes that were given before this run.
@@ -188,7 +141,7 @@ fn make_cards(
   }
 
   claim if succeeds {
-    report_miss.calls.size == result.missed and report_blank.calls.size == result.blank
+    report.no_flake.calls.size == result.missed and report.no_picture.calls.size == result.blank
   }
 
   // They go in the list's order, so none is settled twice, and each gets a flake of its own.
@@ -203,11 +156,11 @@ fn make_cards(
       and identical(some(flake), settings.order.flake_of(card, flake.attempt))
   }
 
-  claim before report_miss(card) {
+  claim before report.no_flake(card) {
     list.get(cards_settled()) == card and last Snowfall.next_flake returned none
   }
 
-  claim before report_blank(gift) {
+  claim before report.no_picture(gift) {
     list.get(cards_settled()) == gift.card and last Folder.is_blank(_, gift) returned true
   }
 
@@ -246,7 +199,7 @@ fn make_cards(
   }
 
   // A try is only passed over for being too like a flake that has really been given.
-  claim before report_miss(card) {
+  claim before report.no_flake(card) {
     every attempt in 1..=settings.order.tries {
       is_like_a_given_flake(old record.gifts, settings.order, card, attempt)
     }
@@ -264,7 +217,7 @@ fn make_cards(
   var missed = 0, blank = 0
   for at, card in list {
     invariant cards_served() + missed + blank == at
-    invariant report_miss.calls.size == missed and report_blank.calls.size == blank
+    invariant report.no_flake.calls.size == missed and report.no_picture.calls.size == blank
     invariant snowfall.order == settings.order
     invariant every gift in old record.gifts {
       record.gifts.has(gift) and snowfall.album.outlines.has(gift.outline)
@@ -280,7 +233,7 @@ fn make_cards(
     spec so_far = snowfall.album
     if gift_to_keep(record, card, redo) is some(gift) {
       if out.is_blank(gift) {
-        report_blank(gift)
+        report.no_picture(gift)
         blank += 1
       } else {
         keep_portrait(out, gift, settings.pixels)
@@ -303,7 +256,7 @@ fn make_cards(
           and not album.has_room_for(so_far, refused.outline)
       }
 
-      report_miss(card)
+      report.no_flake(card)
       missed += 1
     }
 
