@@ -1,39 +1,13 @@
 // Goes through the list, and sees that each card has its portrait or is reported.
-import ./album
+// `stet doc src/serving.stet --code` prints this file without the claims and proofs.
+import ./album { has_room_for }
 import ./cards { Card }
 import ./folder { Folder }
 import ./outline { Outline, percent_apart }
 import ./record { Gift, Record, Settings }
 import ./report { Shortfall }
 import ./saving { keep_portrait, save_portrait }
-import ./snowfall { Order, Snowfall }
-
-// Returns none if the card needs a new flake.
-fn gift_to_keep(record: Record, card: Card, redo: Int?) -> Gift? {
-  if redo == card.number { none } else { record.latest_gift(card) }
-}
-
-spec fn cards_served() -> Int { keep_portrait.calls.size + save_portrait.calls.size }
-
-spec fn cards_settled() -> Int {
-  cards_served() + report.no_flake.calls.size + report.no_picture.calls.size
-}
-
-// `earlier` has the flakes that were given before this run.
-spec fn was_given(earlier: [Gift], shape: Outline) -> Bool {
-  (any gift in earlier { gift.outline == shape })
-    or any save_portrait(_, _, _, _, saved) returned _ { saved.outline == shape }
-}
-
-spec fn is_like_a_given_flake(earlier: [Gift], order: Order, card: Card, attempt: Int) -> Bool {
-  order.flake_of(card, attempt) is some(flake)
-    and ((any gift in earlier {
-      percent_apart(gift.outline, flake.outline) < order.min_difference
-    })
-      or any save_portrait(_, _, _, _, saved) returned _ {
-        percent_apart(saved.outline, flake.outline) < order.min_difference
-      })
-}
+import ./snowfall { Flake, Order, Snowfall }
 
 pub fn make_cards(
   out: Folder,
@@ -53,24 +27,24 @@ pub fn make_cards(
     report.no_flake.calls.size == result.missed and report.no_picture.calls.size == result.blank
   }
 
-  // They go in the list's order, so none is settled twice, and each gets a flake of its own.
+  // They go in the list's order, so none is dealt with twice, and each gets a flake of its own.
   claim before keep_portrait(place, gift, pixels) {
-    list.get(cards_settled()) == gift.card and place.path == out.path and pixels == settings.pixels
+    is_next(list, gift.card) and place.path == out.path and pixels == settings.pixels
   }
 
   claim before save_portrait(place, asked, _, card, flake) {
-    list.get(cards_settled()) == card
+    is_next(list, card)
       and place.path == out.path
       and asked == settings
       and identical(some(flake), settings.order.flake_of(card, flake.attempt))
   }
 
   claim before report.no_flake(card) {
-    list.get(cards_settled()) == card and last Snowfall.next_flake returned none
+    is_next(list, card) and last Snowfall.next_flake returned none
   }
 
   claim before report.no_picture(gift) {
-    list.get(cards_settled()) == gift.card and last Folder.is_blank(_, gift) returned true
+    is_next(list, gift.card) and last Folder.is_blank(_, gift) returned true
   }
 
   // A blank portrait is never passed off as kept.
@@ -139,7 +113,6 @@ pub fn make_cards(
 
     invariant every kept in snowfall.album.outlines { was_given(old record.gifts, kept) }
 
-    spec so_far = snowfall.album
     if gift_to_keep(record, card, redo) is some(gift) {
       if out.is_blank(gift) {
         report.no_picture(gift)
@@ -147,30 +120,62 @@ pub fn make_cards(
       } else {
         keep_portrait(out, gift, settings.pixels)
       }
-    } else if snowfall.next_flake(card) is some(flake) {
-      // Each earlier try was refused by the album, which holds only outlines that were given.
-      prove every attempt in 1..flake.attempt {
-        is_like_a_given_flake(old record.gifts, settings.order, card, attempt)
-      } by {
-        prove settings.order.flake_of(card, attempt) is some(refused)
-          and not album.has_room_for(so_far, refused.outline)
-      }
-
-      save_portrait(out, settings, edit record, card, flake)
     } else {
-      prove every attempt in 1..=settings.order.tries {
+      spec so_far = snowfall.album
+      found = snowfall.next_flake(card)
+
+      // The album refused those tries, and it holds only outlines that were given.
+      prove every attempt in 1..=tries_passed_over(settings.order, found) {
         is_like_a_given_flake(old record.gifts, settings.order, card, attempt)
       } by {
         prove settings.order.flake_of(card, attempt) is some(refused)
-          and not album.has_room_for(so_far, refused.outline)
+          and not has_room_for(so_far, refused.outline)
       }
 
-      report.no_flake(card)
-      missed += 1
+      if found is some(flake) {
+        save_portrait(out, settings, edit record, card, flake)
+      } else {
+        report.no_flake(card)
+        missed += 1
+      }
     }
 
     out.check_in_place()
   }
 
   Shortfall { missed, blank }
+}
+
+// Returns none if the card needs a new flake.
+fn gift_to_keep(record: Record, card: Card, redo: Int?) -> Gift? {
+  if redo == card.number { none } else { record.latest_gift(card) }
+}
+
+// The rest of this file defines the terms of make_cards's claims.
+
+spec fn cards_served() -> Int { keep_portrait.calls.size + save_portrait.calls.size }
+
+// Whether the card is the list's first that hasn't been served or reported.
+spec fn is_next(list: [Card], card: Card) -> Bool {
+  list.get(cards_served() + report.no_flake.calls.size + report.no_picture.calls.size) == card
+}
+
+spec fn tries_passed_over(order: Order, found: Flake?) -> Int {
+  if found is some(flake) { flake.attempt - 1 } else { order.tries }
+}
+
+// `earlier` has the flakes that were given before this run.
+spec fn was_given(earlier: [Gift], shape: Outline) -> Bool {
+  (any gift in earlier { gift.outline == shape })
+    or any save_portrait(_, _, _, _, saved) returned _ { saved.outline == shape }
+}
+
+spec fn is_like_a_given_flake(earlier: [Gift], order: Order, card: Card, attempt: Int) -> Bool {
+  order.flake_of(card, attempt) is some(flake)
+    and ((any gift in earlier {
+      percent_apart(gift.outline, flake.outline) < order.min_difference
+    })
+      or any save_portrait(_, _, _, _, saved) returned _ {
+        percent_apart(saved.outline, flake.outline) < order.min_difference
+      })
 }
