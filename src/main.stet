@@ -3,21 +3,60 @@ import cli
 import io
 import system
 import ./cards { Card }
-import ./exits { bad_input, unfinished }
-import ./fall
+import ./exits { Failure, bad_input, unfinished }
 import ./folder { Folder }
-import ./options { Options, default_settings, refuse_second_redo }
-import ./record { Record, is_enrolled }
+import ./options { Options, default_settings, is_as_asked, refuse_second_redo }
+import ./record { Record, carries_on_from, is_enrolled }
 import ./report { Shortfall }
 import ./saving { keep_portrait, save_portrait }
 import ./serving { make_cards }
 
-// If a folder has been taken away, that's the reason to give for whatever else has failed in it.
-fn check_in_place(out: Folder) {
-  out.check_in_place() catch e { fail unfinished("{e}") }
+fn run(options: Options) {
+  claim if succeeds { make_cards returned Shortfall { missed: 0, blank: 0 } }
+
+  // The cards are made once, for the whole list, as the options ask.
+  claim make_cards.calls.size <= 1
+  claim before make_cards(out, settings, record, list, redo) {
+    out.path == options.out.path()
+      and redo == options.redo
+      and is_as_asked(settings, options, record.first_run)
+      and last read_list returned listed
+      and listed.size == list.size
+      and every at, card in list { is_enrolled(record, listed[at], card) }
+  }
+
+  // The run starts from all that the folder's record holds.
+  claim before make_cards(_, _, record, _, _) {
+    last record_to_continue returned found
+      and if found is some(earlier) { carries_on_from(record, earlier) }
+  }
+
+  refuse_second_redo()
+  stages = options.stages()
+  listed = read_list(options.list?.path())
+  out = folder.reserve(options.out.path(), may_create: options.redo is none) catch e {
+    fail bad_input("{e}")
+  }
+
+  found = record_to_continue(out, options.continues) catch e {
+    fail reason_to_give(out, bad_input("{e}"))
+  }
+
+  var record = found else Record.new(options.settings(stages, default_settings))
+  settings = options.settings(stages, record.first_run)
+  list = record.enroll(listed)
+  if options.redo is some(number) { check_redo(record, list, number) }
+
+  shortfall = make_cards(out, settings, edit record, list, options.redo) catch e {
+    fail reason_to_give(out, unfinished("{e}"))
+  }
+
+  if shortfall.missed > 0 or shortfall.blank > 0 {
+    fail exits.shortfall(shortfall.summary(list.size))
+  }
 }
 
-fn read_cards(list: Path?) -> List<Card> {
+fn read_list(list: Path?) -> List<Card> {
   bytes = io.reader_or_stdin(list).read_all() catch e { fail bad_input("{e}") }
   found = cards.from_list(bytes.utf8() else fail bad_input("the list isn't UTF-8 text"))
   if found.is_empty() { fail bad_input("the list has no names") }
@@ -25,7 +64,7 @@ fn read_cards(list: Path?) -> List<Card> {
 }
 
 // Returns none for a first run.
-fn read_record(out: Folder, continues: Bool) -> Record? {
+fn record_to_continue(out: Folder, continues: Bool) -> Record? {
   if continues { return out.load_record() }
   if not out.is_empty() { fail io.error(out.path, :not_empty) }
   none
@@ -39,65 +78,10 @@ fn check_redo(record: Record, list: [Card], number: Int) {
   }
 }
 
-fn run(options: Options) {
-  claim if succeeds { make_cards returned Shortfall { missed: 0, blank: 0 } }
-
-  // The cards are made once, for the whole list, as the options ask.
-  claim make_cards.calls.size <= 1
-  claim before make_cards(out, asked, record, list, redo) {
-    first = record.first_run.order
-    out.path == options.out.path()
-      and redo == options.redo
-      and asked.pixels == (options.pixels else record.first_run.pixels)
-      and asked.order.fall
-        == (if options.fall is some(stages) { fall.parse(stages) } else { first.fall })
-      and asked.order.seed == (options.seed else first.seed)
-      and asked.order.radius == (options.radius else first.radius)
-      and asked.order.min_difference == (options.min_difference else first.min_difference)
-      and asked.order.tries == (options.tries else first.tries)
-      and asked.order.colors == (options.colors else first.colors)
-      and last read_cards returned found
-      and found.size == list.size
-      and every at, card in list { is_enrolled(record, found[at], card) }
-  }
-
-  // The run starts from all that the folder's record holds.
-  claim before make_cards(_, _, record, _, _) {
-    last read_record returned found
-      and if found is some(earlier) {
-        record.gifts == earlier.gifts
-          and record.first_run == earlier.first_run
-          and every person in earlier.people {
-            record.people.position(person) == earlier.people.position(person)
-          }
-      }
-  }
-
-  refuse_second_redo()
-  stages = options.stages()
-  listed = read_cards(options.list?.path())
-  out = folder.reserve(options.out.path(), may_create: options.redo is none) catch e {
-    fail bad_input("{e}")
-  }
-
-  found = read_record(out, options.continues) catch e {
-    check_in_place(out)
-    fail bad_input("{e}")
-  }
-
-  var record = found else Record.new(options.settings(stages, default_settings))
-  settings = options.settings(stages, record.first_run)
-  list = record.enroll(listed)
-  if options.redo is some(number) { check_redo(record, list, number) }
-
-  shortfall = make_cards(out, settings, edit record, list, options.redo) catch e {
-    check_in_place(out)
-    fail unfinished("{e}")
-  }
-
-  if shortfall.missed > 0 or shortfall.blank > 0 {
-    fail exits.shortfall(shortfall.summary(list.size))
-  }
+// If a folder has been taken away, that's the reason to give for whatever else has failed in it.
+fn reason_to_give(out: Folder, take failure: Failure) -> Failure {
+  out.check_in_place() catch e { return unfinished("{e}") }
+  failure
 }
 
 fn main() -> u8 {

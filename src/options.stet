@@ -65,6 +65,19 @@ pub fn Options.settings(self, stages: Fall?, defaults: Settings) -> Settings {
   }
 }
 
+// Whether each setting is the one that the options give, or else the first run's.
+pub spec fn is_as_asked(settings: Settings, options: Options, first_run: Settings) -> Bool
+    fails fall.BadStage {
+  (order, first) = (settings.order, first_run.order)
+  settings.pixels == (options.pixels else first_run.pixels)
+    and order.fall == (if options.fall is some(stages) { fall.parse(stages) } else { first.fall })
+    and order.seed == (options.seed else first.seed)
+    and order.radius == (options.radius else first.radius)
+    and order.min_difference == (options.min_difference else first.min_difference)
+    and order.tries == (options.tries else first.tries)
+    and order.colors == (options.colors else first.colors)
+}
+
 // std/cli keeps only an option's last value, and for a List its help would say "can be repeated".
 pub fn refuse_second_redo() {
   var count = 0

@@ -39,6 +39,15 @@ pub fn Record.new(take first_run: Settings) -> Record {
   Record { first_run, people: Set(), gifts: [], delivery: :settled }
 }
 
+// Whether the record has the earlier one's flakes and first run, and everyone's number from it.
+pub spec fn carries_on_from(record: Record, earlier: Record) -> Bool {
+  record.gifts == earlier.gifts
+    and record.first_run == earlier.first_run
+    and every person in earlier.people {
+      record.people.position(person) == earlier.people.position(person)
+    }
+}
+
 fn person_of(card: Card) -> (Text, Int) { (copy card.name, card.namesakes) }
 
 // Whether `card` has a name that looks like the listed one, and the record's number for that name.
