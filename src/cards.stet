@@ -9,7 +9,7 @@ pub data Card { number: Int, name: Text, namesakes: Int }
 // Unicode's line breaks. A CR LF has a blank line between its halves, which is skipped.
 fn is_line_break(c: Char) -> Bool { c is '\n'..='\r' | '\u{85}' | '\u{2028}' | '\u{2029}' }
 
-fn is_blank(c: Char) -> Bool {
+fn shows_nothing(c: Char) -> Bool {
   c.is_space() or unicode.is_default_ignorable(c) or unicode.category(c).label == "Cc"
 }
 
@@ -17,7 +17,7 @@ fn is_blank(c: Char) -> Bool {
 pub fn from_list(list: Str) -> List<Card> {
   var cards = List<Card>(), seen = Map<Text, Int>()
   for line in unicode.split_where(list.trim_prefix("\u{feff}"), is_line_break) {
-    if line.chars.all(is_blank) { continue }
+    if line.chars.all(shows_nothing) { continue }
     name = unicode.trim(line)
     cards.push(Card { number: cards.size + 1, name, namesakes: seen.get(name) else 0 })
     seen.increment(name)

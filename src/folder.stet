@@ -8,6 +8,7 @@
 // A backup keeps drafts that the original has since lost. So each draft has a random number, which
 // the record names, and the record is saved again after the rename to say that no draft matters.
 import io
+import system
 import ./record { Gift, Record }
 
 const record_name = ".snowflake-record"
@@ -37,6 +38,9 @@ fn refusal(folder: Path, problem: Problem) -> Refusal {
 // Keeps other runs out while the result is held.
 pub fn reserve(path: Path, may_create: Bool) -> Folder {
   if may_create { io.make_folders(path) }
+
+  // The slash makes no difference to what's opened. It's there for the wording of a failure, which
+  // names the folder as "cards/".
   files = io.Folder.open_to_edit("{path}/")
   lock = files.lock(wait: 0s) catch io.Error { reason: :busy, .. } { fail refusal(path, :in_use) }
   Folder { path, files, lock }
@@ -154,20 +158,25 @@ pub fn Folder.give(self, edit record: Record, gift: Gift, picture: [u8]) {
   @save_record(record)
 }
 
-// Whether the portrait is an empty file, or a link that doesn't lead to a file with something in
-// it.
-pub fn Folder.is_blank(self, gift: Gift) -> Bool {
-  found = @files.stat(gift.file_name) else return false
-  if found.kind is not :link { return found.kind is :file and found.size == 0 }
+// What's in the place of a portrait that was given. Nothing is ever read from it.
+pub type Place =
+  | picture  // a file with something in it, or a link to one
+  | blank    // an empty file, or a link that leads to no picture
+  | no_file  // nothing, or something such as a folder, which `restore` won't replace
 
-  // The card maker may keep her pictures anywhere. A loop of links is :invalid.
-  link: Path = "{@path}/{gift.file_name}"
-  target = io.stat(link.any_links()) catch io.Error { reason: :invalid | :denied, .. } { none }
-  not (target is some(file) and file.kind is :file and file.size > 0)
+pub fn Folder.place_of(self, gift: Gift) -> Place {
+  found = @files.stat(gift.file_name) else return :no_file
+  if found.kind is not (:file | :link) { return :no_file }
+
+  target = if found.kind is :link { @follow_link(gift.file_name) } else { found }
+  if target is some(file) and file.kind is :file and file.size > 0 { :picture } else { :blank }
 }
 
-pub fn Folder.has_portrait(self, gift: Gift) -> Bool {
-  @files.stat(gift.file_name) is some(found) and found.kind is :file | :link
+// The card maker may keep her pictures anywhere. Returns none for a broken link, and a loop of
+// links is :invalid.
+fn Folder.follow_link(self, name: Str) -> system.Stat? {
+  link: Path = "{@path}/{name}"
+  io.stat(link.any_links()) catch io.Error { reason: :invalid | :denied, .. } { none }
 }
 
 // Saves a portrait again, after it has been removed.

@@ -8,7 +8,7 @@ import ./folder { Folder }
 import ./options { Options, default_settings, is_as_asked, refuse_second_redo }
 import ./record { Record, carries_on_from, is_enrolled }
 import ./report { Shortfall }
-import ./saving { keep_portrait, save_portrait }
+import ./saving { redraw_portrait, save_portrait }
 import ./serving { make_cards }
 
 fn run(options: Options) {
@@ -108,9 +108,9 @@ fn main() -> u8 {
 
   // No picture is saved by a way that the claims of those functions don't cover.
   claim never uses io.Folder.rename_new except [save_portrait]
-  claim never uses io.Folder.save_new except [keep_portrait]
+  claim never uses io.Folder.save_new except [redraw_portrait]
   claim never uses save_portrait except [make_cards]
-  claim never uses keep_portrait except [make_cards]
+  claim never uses redraw_portrait except [make_cards]
   claim never uses make_cards except [run]
 
   // Apart from --help, the exit code is 0 only if everyone got a portrait.

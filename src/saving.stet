@@ -7,7 +7,8 @@ import ./record { Gift, Pixels, Record, Settings }
 import ./report
 import ./snowfall { Flake }
 
-pub fn keep_portrait(out: Folder, gift: Gift, pixels: Pixels) {
+// Draws a removed portrait again.
+pub fn redraw_portrait(out: Folder, gift: Gift, pixels: Pixels) {
   // What's redrawn is the recorded try of the recorded order, whatever this run's order is.
   claim before io.Folder.save_new(_, name, bytes, _, _) {
     name == gift.file_name
@@ -15,11 +16,7 @@ pub fn keep_portrait(out: Folder, gift: Gift, pixels: Pixels) {
       and bytes == portrait.ppm(flake.crystal, flake.lamp, pixels)
   }
 
-  claim if succeeds {
-    Folder.has_portrait(_, gift) returned true or io.Folder.save_new returned _
-  }
-
-  if out.has_portrait(gift) { return report.kept(gift) }
+  claim if succeeds { io.Folder.save_new returned _ }
 
   flake =
     gift.order.flake_of(gift.card, gift.attempt) else panic("a gift is one of its order's tries")
@@ -27,6 +24,7 @@ pub fn keep_portrait(out: Folder, gift: Gift, pixels: Pixels) {
   report.redrawn(gift)
 }
 
+// Gives the card a new flake.
 pub fn save_portrait(
   out: Folder,
   settings: Settings,

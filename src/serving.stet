@@ -6,7 +6,7 @@ import ./folder { Folder }
 import ./outline { Outline, percent_apart }
 import ./record { Gift, Record, Settings }
 import ./report { Shortfall }
-import ./saving { keep_portrait, save_portrait }
+import ./saving { redraw_portrait, save_portrait }
 import ./snowfall { Flake, Order, Snowfall }
 
 pub fn make_cards(
@@ -16,9 +16,10 @@ pub fn make_cards(
   list: [Card],
   redo: Int?,
 ) -> Shortfall {
-  // Every card is kept, saved or reported, and the counts of the reported are right.
+  // Every card is kept, redrawn, saved or reported, and the counts of the reported are right.
   claim if succeeds {
-    keep_portrait never failed
+    report.kept never failed
+      and redraw_portrait never failed
       and save_portrait never failed
       and cards_served() + result.missed + result.blank == list.size
   }
@@ -28,13 +29,14 @@ pub fn make_cards(
   }
 
   // They go in the list's order, so none is dealt with twice, and each gets a flake of its own.
-  claim before keep_portrait(place, gift, pixels) {
-    is_next(list, gift.card) and place.path == out.path and pixels == settings.pixels
+  claim before report.kept(gift) { is_next(list, gift.card) }
+  claim before redraw_portrait(folder, gift, pixels) {
+    is_next(list, gift.card) and folder.path == out.path and pixels == settings.pixels
   }
 
-  claim before save_portrait(place, asked, _, card, flake) {
+  claim before save_portrait(folder, asked, _, card, flake) {
     is_next(list, card)
-      and place.path == out.path
+      and folder.path == out.path
       and asked == settings
       and identical(some(flake), settings.order.flake_of(card, flake.attempt))
   }
@@ -44,14 +46,16 @@ pub fn make_cards(
   }
 
   claim before report.no_picture(gift) {
-    is_next(list, gift.card) and last Folder.is_blank(_, gift) returned true
+    is_next(list, gift.card) and last Folder.place_of(_, gift) returned :blank
   }
 
-  // A blank portrait is never passed off as kept.
-  claim before keep_portrait(_, gift, _) { last Folder.is_blank(_, gift) returned false }
+  // A card is only kept if its picture is there, and a blank one is neither kept nor redrawn.
+  claim before report.kept(gift) { last Folder.place_of(_, gift) returned :picture }
+  claim before redraw_portrait(_, gift, _) { last Folder.place_of(_, gift) returned :no_file }
 
-  // What's kept comes from the record, and the record loses no flake along the way.
-  claim before keep_portrait(_, gift, _) {
+  // What's kept or redrawn comes from the record, and the record loses no flake along the way.
+  claim before report.kept(gift) { last Record.latest_gift returned found and found == gift }
+  claim before redraw_portrait(_, gift, _) {
     last Record.latest_gift returned found and found == gift
   }
 
@@ -114,11 +118,13 @@ pub fn make_cards(
     invariant every kept in snowfall.album.outlines { was_given(old record.gifts, kept) }
 
     if gift_to_keep(record, card, redo) is some(gift) {
-      if out.is_blank(gift) {
-        report.no_picture(gift)
-        blank += 1
-      } else {
-        keep_portrait(out, gift, settings.pixels)
+      match out.place_of(gift) {
+        :picture => report.kept(gift)
+        :no_file => redraw_portrait(out, gift, settings.pixels)
+        :blank => {
+          report.no_picture(gift)
+          blank += 1
+        }
       }
     } else {
       spec so_far = snowfall.album
@@ -153,7 +159,9 @@ fn gift_to_keep(record: Record, card: Card, redo: Int?) -> Gift? {
 
 // The rest of this file defines the terms of make_cards's claims.
 
-spec fn cards_served() -> Int { keep_portrait.calls.size + save_portrait.calls.size }
+spec fn cards_served() -> Int {
+  report.kept.calls.size + redraw_portrait.calls.size + save_portrait.calls.size
+}
 
 // Whether the card is the list's first that hasn't been served or reported.
 spec fn is_next(list: [Card], card: Card) -> Bool {
