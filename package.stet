@@ -3,5 +3,6 @@ stet 55 sha384:26ddffcae810c9e652173bd82c143449b901fbec22662ef3d37be99e9c436ea6b
 // All that this program may access. If its code needs more, stet check says what to add.
 limits src/main.stet
   // A link in a portrait's place may lead anywhere, and its target's size is looked up.
+  // Claims in src/main.stet keep the list as the only file that is read outside the folder.
   may read anything
   may edit $--out

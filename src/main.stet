@@ -25,6 +25,9 @@ fn run(options: Options) {
       and every at, card in list { is_enrolled(record, listed[at], card) }
   }
 
+  // The one file that's opened by its path is the list.
+  claim before io.reader_or_stdin(path) { path == options.list?.path() }
+
   // The run starts from all that the folder's record holds.
   claim before make_cards(_, _, record, _, _) {
     last record_to_continue returned found
@@ -85,11 +88,21 @@ fn reason_to_give(out: Folder, take failure: Failure) -> Failure {
 }
 
 fn main() -> u8 {
-  // These are the only calls that change a file. Once the folder is there, none goes by its path.
+  // These are the only calls that touch a file.
   claim never uses files except [
-    files.read,
+    // These read the list. Outside the folder, other files are only looked up, and never read.
+    io.reader_or_stdin,
+    io.Reader.read_all,
+    io.stat,
+
+    // These make and open the folder, and all the rest go through the open folder.
     io.make_folders,
     io.Folder.open_to_edit,
+
+    io.Folder.list_names,
+    io.Folder.exists,
+    io.Folder.stat,
+    io.Folder.read,
     io.Folder.lock,
     io.Folder.sync,
     io.Folder.save,
@@ -99,14 +112,16 @@ fn main() -> u8 {
     io.Folder.remove,
   ]
 
-  // The folder is only opened once, so they all change the same one.
+  // The folder is only opened once, so they all work in the same one.
   claim io.Folder.open_to_edit.calls.size <= 1
 
-  // Only two of them can replace or remove one, and they're kept for the record and for drafts.
+  // Only two of them can replace or remove a file, and they're kept for the record and for drafts.
   claim never uses io.Folder.save except [Folder.save_record]
   claim never uses io.Folder.remove except [Folder.begin_run]
 
-  // No picture is saved by a way that the claims of those functions don't cover.
+  // No file is opened, and no picture saved, by a way that the claims of those functions don't
+  // cover.
+  claim never uses io.reader_or_stdin except [run]
   claim never uses io.Folder.rename_new except [save_portrait]
   claim never uses io.Folder.save_new except [redraw_portrait]
   claim never uses save_portrait except [make_cards]
