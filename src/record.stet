@@ -15,7 +15,7 @@ pub data Settings { order: Order, pixels: Pixels }
 pub data Gift { card: Card, file_name: Text, order: Order, attempt: Int, outline: Outline }
   where 1 <= attempt <= order.tries
 
-// Whether the last gift's portrait is known to have appeared.
+// Whether the last gift's portrait is known to have appeared. delivery.stet says how that's used.
 pub type Delivery =
   | settled       // It has, or there's no gift.
   | drafted(Int)  // It was about to, by the renaming of the draft with this number.
@@ -158,15 +158,21 @@ pub fn Record.next_file_name(self, card: Card) -> Text {
   card.file_name(@gifts.count(gift => gift.card == card) + 1)
 }
 
-pub fn Record.add(edit self, take gift: Gift, draft: Int) {
+pub fn Record.begin_delivery(edit self, take gift: Gift, draft: Int) {
   @gifts.push(gift)
   @delivery = :drafted(draft)
 }
 
-pub fn Record.settle(edit self) { @delivery = :settled }
+// Keeps the last gift only if its portrait appeared.
+pub fn Record.end_delivery(edit self, was_given: Bool) {
+  if not was_given { _ = @gifts.pop() }
+  @delivery = :settled
+}
 
-// This is only for a flake whose run stopped before its portrait appeared.
-pub fn Record.withdraw_last_gift(edit self) { _ = @gifts.pop() }
+// Compares all but the delivery. It goes by `keys`, since == would ignore the people's order.
+pub fn Record.has_same_entries(self, other: Record) -> Bool {
+  @first_run == other.first_run and @people.keys() == other.people.keys() and @gifts == other.gifts
+}
 
 // It starts with a checksum, since a damaged outline would otherwise still read as one.
 pub fn Record.encode(self) -> List<u8> {

@@ -13,7 +13,8 @@ fn Record.numbers_for(edit self, list: Str) -> List<Int> {
 fn Record.serve(edit self, card: Card, attempt: Int) {
   order = @first_run.order
   flake = order.flake_of(card, attempt) else panic("the order has this try")
-  @add(Gift { card, file_name: card.file_name(), order, attempt, outline: flake.outline }, draft: 7)
+  gift = Gift { card, file_name: card.file_name(), order, attempt, outline: flake.outline }
+  @begin_delivery(gift, draft: 7)
 }
 
 test "people keep their numbers wherever they stand, and newcomers get the next ones" {

@@ -136,18 +136,18 @@ fn Order.find_flake(self, card: Card, take first: Flake, edit album: Album) -> F
   none
 }
 
-// An order that's being filled. `first_tries` has been grown ahead, for the cards from `settled`
+// An order that's being filled. `first_tries` has been grown ahead, for the cards from `handled`
 // on.
 pub type Snowfall {
   pub readonly order: Order,
   pub readonly cards: [Card],
-  pub readonly settled: Size,
+  pub readonly handled: Size,
   first_tries: List<Flake>,
   pub readonly album: Album,
 }
   claim @album.min_difference == @order.min_difference
   claim every ahead, flake in @first_tries {
-    @cards.get(@settled + ahead) is some(card) and identical(some(flake), @order.flake_of(card, 1))
+    @cards.get(@handled + ahead) is some(card) and identical(some(flake), @order.flake_of(card, 1))
   }
 
 // `cards` are those that need a flake, and `earlier` has the outlines that earlier runs gave out.
@@ -160,17 +160,17 @@ pub fn Snowfall.new(
     album: Album.new(order.min_difference, earlier),
     order,
     cards,
-    settled: 0,
+    handled: 0,
     first_tries: [],
   }
 }
 
 // Call this once for each card, in the list's order. Returns none if the card's tries run out.
 pub fn Snowfall.next_flake(edit self, card: Card) -> Flake? {
-  require @cards.get(@settled) == card
+  require @cards.get(@handled) == card
 
   claim is_due(@order, card, old @album, result)
-  claim @settled == old @settled + 1 and @order == old @order and @cards == old @cards
+  claim @handled == old @handled + 1 and @order == old @order and @cards == old @cards
 
   // Each flake that's handed out is in the album for good.
   claim @album.outlines
@@ -181,11 +181,11 @@ pub fn Snowfall.next_flake(edit self, card: Card) -> Flake? {
     }
 
   if @first_tries.is_empty() {
-    upcoming = @cards[@settled..].first_items(first_tries_at_once)
+    upcoming = @cards[@handled..].first_items(first_tries_at_once)
     @first_tries = parallel.map(upcoming, later => @order.grow(later, 1))
   }
 
   flake = @order.find_flake(card, @first_tries.remove(0), edit @album)
-  @settled += 1
+  @handled += 1
   flake
 }

@@ -13,8 +13,8 @@ fn kill_before_rename() -> List<u8> {
   files = files_in("cards")
   var saved = record.decode(files[".snowflake-record"]) else panic("the record is sound")
   gift = copy saved.gifts[0]
-  saved.withdraw_last_gift()
-  saved.add(gift, draft: 1)
+  saved.end_delivery(was_given: false)
+  saved.begin_delivery(gift, draft: 1)
   write_file(record_file, saved.encode())
   write_file("cards/.snowflake-draft-1~", files["001-ann.ppm"])
   remove_file("cards/001-ann.ppm")
