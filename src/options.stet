@@ -4,7 +4,8 @@ import ./album { MinDifference }
 import ./exits { bad_input }
 import ./fall { Fall }
 import ./microscope { Colors }
-import ./record { Pixels, Settings }
+import ./portrait { Pixels }
+import ./record { Settings }
 import ./snowfall { Order, Tries }
 
 // The upper limit keeps a slip of the finger from taking all of the machine's memory.

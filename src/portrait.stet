@@ -4,6 +4,10 @@ import ./crystal { Crystal }
 import ./microscope { Lamp }
 import ./relief { Relief }
 
+// A portrait's width and height. The upper limit keeps a slip of the finger from taking all of the
+// machine's memory.
+pub type Pixels = Int where 1 <= it <= 10_000
+
 const margin: F32 = 1.12  // The frame is this much wider than the crystal.
 
 // Where a pixel is sampled. The pattern is tilted, so that upright edges come out smooth too.

@@ -3,10 +3,8 @@ import bytes { Bytes }
 import crc
 import ./cards { Card, look_of }
 import ./outline { Outline }
+import ./portrait { Pixels }
 import ./snowfall { Order }
-
-// The upper limit keeps a slip of the finger from taking all of the machine's memory.
-pub type Pixels = Int where 1 <= it <= 10_000
 
 pub data Settings { order: Order, pixels: Pixels }
 

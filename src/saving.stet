@@ -2,8 +2,8 @@
 import io
 import ./cards { Card }
 import ./folder { Folder }
-import ./portrait
-import ./record { Gift, Pixels, Record, Settings }
+import ./portrait { Pixels }
+import ./record { Gift, Record, Settings }
 import ./report
 import ./snowfall { Flake }
 

@@ -47,7 +47,8 @@ fn Order.grow(self, card: Card, attempt: Int) -> Flake {
   Flake { attempt, outline: Outline.of(crystal), crystal, ending, lamp }
 }
 
-// The flake of one of the card's tries, for claims to name. It's none beyond the order's tries.
+// Grows one of the card's tries, which is the same flake every time, so a redraw uses this. Returns
+// none beyond the order's tries.
 pub fn Order.flake_of(self, card: Card, attempt: Int) -> Flake? {
   claim if result is some(flake) { microscope.has_colors(flake.lamp, @colors) }
 
