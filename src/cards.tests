@@ -1,10 +1,16 @@
-fn file_names(list: Str) -> List<Text> { from_list(list).map(card => card.file_name()) }
+// Numbers the list's people in order, as a first run does.
+pub fn first_cards(list: Str) -> List<Card> {
+  people = from_list(list)
+  List.filled_by(people.size, at => Card { number: at + 1, person: people[at] })
+}
+
+fn file_names(list: Str) -> List<Text> { first_cards(list).map(card => card.file_name()) }
 
 test "blank lines, spaces and a byte-order mark are dropped" {
   expect from_list("\u{feff}Ann\r\n\n  Bo Li \n \nAnn") == [
-    Card { number: 1, name: "Ann", namesakes: 0 },
-    Card { number: 2, name: "Bo Li", namesakes: 0 },
-    Card { number: 3, name: "Ann", namesakes: 1 },
+    Person { name: "Ann", namesakes: 0 },
+    Person { name: "Bo Li", namesakes: 0 },
+    Person { name: "Ann", namesakes: 1 },
   ]
 }
 
@@ -20,21 +26,19 @@ table LineEnd | text: Str {
   paragraph   | "\u{2029}"
 }
 
-table Person | text: Str {
-  plain      | "Ann"
-  spaced     | "Mr.\u{a0}& Mrs. O'Day"
-  tabbed     | "Li,\tBo"
-  accented   | "Åsa"
-  persian    | "علی\u{200c}رضا"
-  symbol     | "❄\u{fe0f}"
+table Name | text: Str {
+  plain    | "Ann"
+  spaced   | "Mr.\u{a0}& Mrs. O'Day"
+  tabbed   | "Li,\tBo"
+  accented | "Åsa"
+  persian  | "علی\u{200c}رضا"
+  symbol   | "❄\u{fe0f}"
 }
 
-test "everyone gets one card, in order, however their lines end" (lines: List<(Person, LineEnd)>) {
-  cards = from_list(lines.map(((person, end)) => "{person.text}{end.text}").join(""))
-  expect cards.size == lines.size
-  for at, card in cards {
-    expect card.number == at + 1 and card.name == lines[at].0.text
-  }
+test "everyone gets one card, in order, however their lines end" (lines: List<(Name, LineEnd)>) {
+  people = from_list(lines.map(((name, end)) => "{name.text}{end.text}").join(""))
+  expect people.size == lines.size
+  for at, person in people { expect person.name == lines[at].0.text }
 }
 
 // The characters that show nothing, by Unicode's own lists.
@@ -68,14 +72,14 @@ test "a file is named after its card" {
 }
 
 test "a redone card's file has a name that no other card's can have" {
-  expect from_list("Bo\n???").map(card => card.file_name(2)) == ["001-bo.2.ppm", "002.2.ppm"]
+  expect first_cards("Bo\n???").map(card => card.file_name(2)) == ["001-bo.2.ppm", "002.2.ppm"]
   expect file_names("Bo.2") == ["001-bo-2.ppm"]
 }
 
 test "every card has a file and a seed of its own" (names: List<Text>, seed: Int) {
-  cards = from_list((names + names).join("\n"))
+  cards = first_cards((names + names).join("\n"))
   expect Set.of(cards.map(card => card.file_name())).size == cards.size
-  expect Set.of(cards.map(card => card.seed(seed))).size == cards.size
+  expect Set.of(cards.map(card => card.person.seed(seed))).size == cards.size
   expect not cards.any(card => card.file_name().contains("/"))
 }
 

@@ -2,7 +2,7 @@
 import cli
 import io
 import system
-import ./cards { Card }
+import ./cards { Card, Person }
 import ./exits { Failure, bad_input, unfinished }
 import ./folder { Folder }
 import ./options { Options, default_settings, is_as_asked, refuse_second_redo }
@@ -59,7 +59,7 @@ fn run(options: Options) {
   }
 }
 
-fn read_list(list: Path?) -> List<Card> {
+fn read_list(list: Path?) -> List<Person> {
   bytes = io.reader_or_stdin(list).read_all() catch e { fail bad_input("{e}") }
   found = cards.from_list(bytes.utf8() else fail bad_input("the list isn't UTF-8 text"))
   if found.is_empty() { fail bad_input("the list has no names") }

@@ -1,7 +1,7 @@
 // What a folder remembers from one run to the next.
 import bytes { Bytes }
 import crc
-import ./cards { Card, look_of }
+import ./cards { Card, Person, look_of }
 import ./outline { Outline }
 import ./portrait { Pixels }
 import ./snowfall { Order }
@@ -21,8 +21,8 @@ pub type Delivery =
 
 pub type Record {
   pub readonly first_run: Settings,
-  pub readonly people: Set<(Text, Int)>,  // each card's name and namesakes, in order of number
-  pub readonly gifts: List<Gift>,         // oldest first
+  pub readonly people: Set<Person>,  // in order of number
+  pub readonly gifts: List<Gift>,    // oldest first
   pub readonly delivery: Delivery = :unrecorded,
 }
   // Nobody's number ever changes, and nor do the first run's options.
@@ -46,42 +46,36 @@ pub spec fn carries_on_from(record: Record, earlier: Record) -> Bool {
     }
 }
 
-fn person_of(card: Card) -> (Text, Int) { (copy card.name, card.namesakes) }
-
 // Whether `card` has a name that looks like the listed one, and the record's number for that name.
-pub spec fn is_enrolled(record: Record, listed: Card, card: Card) -> Bool {
-  look_of(card.name) == look_of(listed.name)
-    and record.people.position((card.name, card.namesakes)) is some(place)
+pub spec fn is_enrolled(record: Record, listed: Person, card: Card) -> Bool {
+  look_of(card.person.name) == look_of(listed.name)
+    and record.people.position(card.person) is some(place)
     and card.number == place + 1
 }
 
-spec fn are_different_people(list: [Card]) -> Bool {
+spec fn are_different_people(list: [Person]) -> Bool {
   every i, a in list {
-    every j, b in list { i == j or person_of(a) != person_of(b) }
+    every j, b in list { i == j or a != b }
   }
 }
 
-spec fn is_listed(list: [Card], person: (Text, Int)) -> Bool {
-  any card in list { person_of(card) == person }
-}
-
 // Whether each person is filed once, under the look of their name, and none is on the list.
-spec fn is_filed(absent: Map<Text, List<(Text, Int)>>, list: [Card]) -> Bool {
+spec fn is_filed(absent: Map<Text, List<Person>>, list: [Person]) -> Bool {
   every look, alike in absent {
     every i, person in alike {
-      look_of(person.0) == look
-        and not is_listed(list, person)
+      look_of(person.name) == look
+        and not list.has(person)
         and every j, other in alike { i == j or other != person }
     }
   }
 }
 
 // The people whom no line names exactly, by how their names look. The lowest numbers come last.
-fn Record.absent_from(self, list: [Card]) -> Map<Text, List<(Text, Int)>> {
+fn Record.absent_from(self, list: [Person]) -> Map<Text, List<Person>> {
   claim is_filed(result, list)
 
-  listed = Set.of(list.map(person_of))
-  var absent = Map<Text, List<(Text, Int)>>()
+  listed = Set.of(list)
+  var absent = Map<Text, List<Person>>()
   people = @people.keys()
   for at, person in reverse people {
     invariant is_filed(absent, list)
@@ -89,7 +83,7 @@ fn Record.absent_from(self, list: [Card]) -> Map<Text, List<(Text, Int)>> {
       every other in alike { people[at..].has(other) }
     }
 
-    if not listed.has(person) { absent.get_or_insert(look_of(person.0), []).push(person) }
+    if not listed.has(person) { absent.get_or_insert(look_of(person.name), []).push(person) }
   }
 
   absent
@@ -97,13 +91,13 @@ fn Record.absent_from(self, list: [Card]) -> Map<Text, List<(Text, Int)>> {
 
 // Returns the list's cards with this folder's numbers and spellings. A line that names nobody
 // exactly goes to an absent person whose name looks the same, or else gets the next number.
-pub fn Record.enroll(edit self, list: [Card]) -> List<Card> {
+pub fn Record.enroll(edit self, list: [Person]) -> List<Card> {
   claim result.size == list.size and @gifts == old @gifts
   claim every at, card in result { is_enrolled(self, list[at], card) }
 
   // Someone who is named exactly is never taken for anyone else.
   claim every at, card in result {
-    if (old @people).has(person_of(list[at])) { person_of(card) == person_of(list[at]) }
+    if (old @people).has(list[at]) { card.person == list[at] }
   }
 
   // No two lines share a card.
@@ -114,32 +108,37 @@ pub fn Record.enroll(edit self, list: [Card]) -> List<Card> {
   }
 
   var absent = @absent_from(list), numbered = List<Card>()
-  for at, card in list {
+  for at, listed in list {
     invariant numbered.size == at and @gifts == old @gifts
     invariant is_filed(absent, list)
     invariant every _, alike in absent {
-      every other in alike { not is_listed(numbered, other) }
+      every other in alike {
+        every done in numbered { done.person != other }
+      }
     }
 
-    invariant every i, done in numbered {
-      person_of(done) == person_of(list[i]) or not is_listed(list, person_of(done))
+    invariant every i, done in numbered { done.person == list[i] or not list.has(done.person) }
+
+    invariant if are_different_people(list) {
+      every i, a in numbered {
+        every j, b in numbered { i == j or a.person != b.person }
+      }
     }
 
-    invariant if are_different_people(list) { are_different_people(numbered) }
     invariant every i, done in numbered { is_enrolled(self, list[i], done) }
     invariant every person in old @people { @people.has(person) }
     invariant every i, done in numbered {
-      if (old @people).has(person_of(list[i])) { person_of(done) == person_of(list[i]) }
+      if (old @people).has(list[i]) { done.person == list[i] }
     }
 
-    var person = person_of(card)
-    if not @people.has(person) and edit absent.get(look_of(card.name)) is some(alike) {
+    var person = copy listed
+    if not @people.has(person) and edit absent.get(look_of(listed.name)) is some(alike) {
       person = alike.pop() else person
     }
 
     place = @people.position(person) else @people.size
     @people.add(person)
-    numbered.push(Card { number: place + 1, name: person.0, namesakes: person.1 })
+    numbered.push(Card { number: place + 1, person })
   }
 
   numbered

@@ -75,7 +75,7 @@ fn plain_numbers(edit people: List<(Spelling, Int)>, lines: [Spelling]) -> List<
 }
 
 // A blank first line keeps a byte order mark from being dropped.
-fn cards_of(lines: [Spelling]) -> List<Card> {
+fn list_of(lines: [Spelling]) -> List<Person> {
   cards.from_list(lines.map(line => "\n{line.text}").join(""))
 }
 
@@ -84,11 +84,11 @@ test "people are recognized as the plain rules say, and spelled as the record ha
 ) {
   var record = new_record(), people = List<(Spelling, Int)>()
   for lines in lists {
-    found = record.enroll(cards_of(lines))
+    found = record.enroll(list_of(lines))
     expect found.map(card => card.number) == plain_numbers(edit people, lines)
     for card in found {
       (spelling, namesakes) = people[card.number - 1]
-      expect card.name == spelling.text and card.namesakes == namesakes
+      expect card.person == Person { name: spelling.text, namesakes }
     }
   }
 }
@@ -98,10 +98,10 @@ test "no two lines share a card, and repeating a list changes nothing" (
 ) {
   var record = new_record()
   for lines in lists {
-    found = record.enroll(cards_of(lines))
+    found = record.enroll(list_of(lines))
     expect Set.of(found.map(card => card.number)).size == lines.size
     saved = record.encode()
-    expect record.enroll(cards_of(lines)) == found and record.encode() == saved
+    expect record.enroll(list_of(lines)) == found and record.encode() == saved
   }
 }
 

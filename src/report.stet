@@ -31,21 +31,21 @@ fn remarks(attempt: Int, radius: Int, ending: Ending) -> Text {
 
 pub fn no_flake(card: Card) {
   claim any io.print_error(line) returned _ {
-    line == "no flake for card {card.number}, {system.unquoted_line(card.name)}"
+    line == "no flake for card {card.number}, {system.unquoted_line(card.person.name)}"
   }
 
-  io.print_error("no flake for card {card.number}, {system.unquoted_line(card.name)}")
+  io.print_error("no flake for card {card.number}, {system.unquoted_line(card.person.name)}")
 }
 
 pub fn no_picture(gift: Gift) {
   claim any io.print_error(line) returned _ {
     line.starts_with(
-      "no picture for card {gift.card.number}, {system.unquoted_line(gift.card.name)}: "
+      "no picture for card {gift.card.number}, {system.unquoted_line(gift.card.person.name)}: "
     )
   }
 
   io.print_error(
-    "no picture for card {gift.card.number}, {system.unquoted_line(gift.card.name)}: "
+    "no picture for card {gift.card.number}, {system.unquoted_line(gift.card.person.name)}: "
       + "{gift.file_name} is empty, or a link that leads to no picture; removing it allows a redraw"
   )
 }

@@ -41,7 +41,7 @@ const retries_at_once = 4
 fn border_for(radius: Int) -> Int { 5 * radius + 100 }
 
 fn Order.grow(self, card: Card, attempt: Int) -> Flake {
-  var rng = random.stream(card.seed(@seed), attempt)
+  var rng = random.stream(card.person.seed(@seed), attempt)
   lamp = Lamp.pick(@colors, edit rng)
   Grown { crystal, ending } = growth.grow(@fall.vary(@radius, edit rng), border_for(@radius))
   Flake { attempt, outline: Outline.of(crystal), crystal, ending, lamp }

@@ -1,11 +1,12 @@
 import fnv
 import ./air { Air }
+import ./cards
 
 fn small_order(seed: Int, min_difference: MinDifference, tries: Tries) -> Order {
   Order { fall: fall.parse("mild,wet:2"), seed, radius: 48, min_difference, tries }
 }
 
-fn people(count: Int) -> List<Card> { cards.from_list("Ann\nBo\n".repeat(count / 2)) }
+fn people(count: Int) -> List<Card> { cards.first_cards("Ann\nBo\n".repeat(count / 2)) }
 
 // Returns the number, the try and the outline of each card that's served.
 fn fill_one_at_a_time(order: Order, list: [Card]) -> List<(Int, Int, Outline)> {
@@ -65,7 +66,7 @@ test "the real grid lets the driest flake reach its radius, up to the default of
 // A fingerprint of where a flake's ice is, and how thick, whatever order it froze in.
 fn fingerprint(list: Str, stages: Str, seed: Int, attempt: Int) -> u64 {
   order = Order { ..small_order(seed, 1, attempt), fall: fall.parse(stages) }
-  card = cards.from_list(list).last() else panic("the list has a name")
+  card = cards.first_cards(list).last() else panic("the list has a name")
   spots = order.grow(card, attempt).crystal.ice
     .map((spot, ice) => { "{spot.ring} {spot.offset} {ice.thickness.to_fixed(6)}" })
 

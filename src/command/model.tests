@@ -1,7 +1,7 @@
 // Compares the command with a plain model of a folder, over random histories.
 import random { Rng }
 import server/scenarios { remove_file, write_file }
-import ../cards { Card }
+import ../cards { Card, Person }
 import ../fall
 import ../microscope { Colors }
 import ../outline
@@ -10,10 +10,10 @@ import ../record { Settings }
 import ../snowfall { Flake, Order }
 import ./helpers { Files, cheapest, continue_with, portraits_in, with_tool }
 
-// A folder that follows the rules in README.md and NOTES.md, written as plainly as can be. `people`
-// has each name and its count of namesakes, and `flakes` has each card's flakes, by its number.
+// A folder that follows the rules in README.md and NOTES.md, written as plainly as can be. `flakes`
+// has each card's flakes, by its number.
 type Model {
-  people: List<(Text, Int)> = [],
+  people: List<Person> = [],
   flakes: Map<Int, List<Flake>> = Map(),
   files: Files = Map(),
 }
@@ -45,17 +45,18 @@ fn Model.earliest_try(self, order: Order, card: Card) -> Flake? {
 // Returns the exit code and the output.
 fn Model.run(edit self, names: [Text], settings: Settings, redo: Int?) -> (Int, Text) {
   var people = copy @people, list = List<Card>()
-  listed = List.filled_by(
-    names.size,
-    at => (copy names[at], names[..at].count(other => other == names[at])),
-  )
+  listed = List.filled_by(names.size, at => Person {
+    name: names[at],
+    namesakes: names[..at].count(other => other == names[at]),
+  })
+
   var free = @people.filter(person => not listed.has(person))
   for line in listed {
-    alike = free.find_where(other => model_look(other.0) == model_look(line.0))
+    alike = free.find_where(other => model_look(other.name) == model_look(line.name))
     person = if not @people.has(line) and alike is some(at) { free.remove(at) } else { copy line }
     people.push_unique(person)
     place = people.find(person) else panic("they were just added")
-    list.push(Card { number: place + 1, name: person.0, namesakes: person.1 })
+    list.push(Card { number: place + 1, person })
   }
 
   if redo is some(number)
@@ -68,7 +69,7 @@ fn Model.run(edit self, names: [Text], settings: Settings, redo: Int?) -> (Int, 
   for card in list {
     had = copy @flakes.get(card.number) else []
     if redo != card.number and had.last() is some(flake) {
-      file = model_file(card.number, card.name, had.size)
+      file = model_file(card.number, card.person.name, had.size)
       if @files.get(file) is some([]) {
         code = 1
         continue
@@ -79,7 +80,7 @@ fn Model.run(edit self, names: [Text], settings: Settings, redo: Int?) -> (Int, 
         @files[file] = portrait.ppm(flake.crystal, flake.lamp, settings.pixels)
       }
     } else if @earliest_try(settings.order, card) is some(flake) {
-      file = model_file(card.number, card.name, had.size + 1)
+      file = model_file(card.number, card.person.name, had.size + 1)
       if @files.has(file) { return (3, output) }
       output.add(if flake.attempt > 1 { "{file}, on try {flake.attempt}\n" } else { "{file}\n" })
       @files[file] = portrait.ppm(flake.crystal, flake.lamp, settings.pixels)
@@ -150,7 +151,7 @@ test "a folder agrees with a plain model, over many runs and changes of mine" wi
 
       // I remove or write a file, which may be a portrait or have the name of one that's to come.
       place = rng.below(model.people.size)
-      file = model_file(place + 1, model.people[place].0, 1 + rng.below(2))
+      file = model_file(place + 1, model.people[place].name, 1 + rng.below(2))
       if rng.chance(0.7) {
         remove_file("cards/{file}")
         model.files.swap_remove(file)
