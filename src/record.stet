@@ -70,9 +70,12 @@ pub fn Record.end_delivery(edit self, was_given: Bool) {
   @delivery = :settled
 }
 
-// Compares all but the delivery. It goes by `keys`, since == would ignore the people's order.
+// Compares all but the delivery. The people are taken one by one, since == ignores a set's order.
 pub fn Record.has_same_entries(self, other: Record) -> Bool {
-  @first_run == other.first_run and @people.keys() == other.people.keys() and @gifts == other.gifts
+  @first_run == other.first_run
+    and @gifts == other.gifts
+    and @people.size == other.people.size
+    and every at in 0..@people.size { @people.key_at(at) == other.people.key_at(at) }
 }
 
 // It starts with a checksum, since a damaged outline would otherwise still read as one.

@@ -26,3 +26,17 @@ test "a record reads back, unless any byte is changed, cut off or added" {
     expect decode(damaged) is none and decode(saved[..at]) is none
   }
 }
+
+test "two records have the same entries if they differ in nothing but their delivery" {
+  var record = new_record(), reordered = new_record()
+  listed = record.enroll(cards.from_list("Ann\nBo"))
+  _ = reordered.enroll(cards.from_list("Bo\nAnn"))
+  expect not record.has_same_entries(new_record()) and not record.has_same_entries(reordered)
+  expect not new_record().has_same_entries(Record.new(Settings { ..record.first_run, pixels: 9 }))
+
+  var drafted = copy record
+  drafted.serve(listed[0], 1)
+  var settled = copy drafted
+  settled.end_delivery(was_given: true)
+  expect drafted.has_same_entries(settled) and not drafted.has_same_entries(record)
+}
