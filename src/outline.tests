@@ -1,7 +1,6 @@
 import random
 import ./fall
 import ./growth
-import ./microscope { Lamp }
 import ./portrait
 import ../test/tracing
 
@@ -111,8 +110,7 @@ test "one cell that closes off a large bay doesn't make another flake" {
 }
 
 fn pictured(crystal: Crystal) -> List<u32> {
-  var rng = random.new(1)
-  tracing.trace_outline(portrait.ppm(crystal, Lamp.pick(:mixed, edit rng), tracing.pixels))
+  tracing.trace_outline(portrait.photograph(crystal, tracing.pixels))
 }
 
 test "in a small flake or a large one, a bay counts for no more than the portrait shows" {

@@ -4,9 +4,28 @@ import ./fall
 import ./growth
 import ./hex { Cell }
 
-fn photograph(crystal: Crystal, pixels: Int) -> List<u8> {
+fn usual_lamp() -> Lamp {
   var rng = random.new(1)
-  ppm(crystal, Lamp.pick(:mixed, edit rng), pixels)
+  Lamp.pick(:mixed, edit rng)
+}
+
+pub fn photograph(crystal: Crystal, pixels: Int) -> List<u8> { ppm(crystal, usual_lamp(), pixels) }
+
+// The pixels that differ from the empty background by more than `tolerance` in some channel, as x
+// and y from the top left.
+fn shown_pixels(crystal: Crystal, lamp: Lamp, pixels: Int, tolerance: Int) -> Set<(Int, Int)> {
+  var shown = Set<(Int, Int)>()
+  picture = ppm(crystal, lamp, pixels)
+  for at, pixel in picture.last_items(3 * pixels * pixels).chunks(3).list() {
+    (x, y) = (at % pixels, at / pixels)
+    place = vec2(F32(2 * x + 1 - pixels), F32(pixels - 2 * y - 1)) * (1.0 / F32(pixels))
+    empty = pixel_bytes(lamp.color(relief.Surface { cover: 0.0, slope: vec2(0.0, 0.0) }, place))
+    if [0, 1, 2].any(channel => (Int(pixel[channel]) - Int(empty[channel])).abs() > tolerance) {
+      shown.add((x, y))
+    }
+  }
+
+  shown
 }
 
 test "a portrait is a square PPM" {
@@ -18,42 +37,13 @@ test "a portrait is a square PPM" {
 
 test "the crystal reaches nearly to the frame, and never touches it" {
   plate = growth.grow(List.filled(40, Air { humidity: 0.4, warmth: 0.5 }), 300).crystal
-  picture = photograph(plate, 50).last_items(3 * 50 * 50).chunks(3).map(pixel => copy pixel)
-  var rng = random.new(1)
-  lamp = Lamp.pick(:mixed, edit rng)
-
-  var rows_with_ice = Set<Int>()
-  for at, pixel in picture {
-    place = vec2(F32(at % 50) - 24.5, 24.5 - F32(at / 50)) * (1.0 / 25.0)
-    empty = pixel_bytes(lamp.color(relief.Surface { cover: 0.0, slope: vec2(0.0, 0.0) }, place))
-    if [0, 1, 2].any(channel => (Int(pixel[channel]) - Int(empty[channel])).abs() > 2) {
-      rows_with_ice.add(at / 50)
-      expect 2 <= at % 50 < 48
-    }
-  }
-
-  expect rows_with_ice.has(4) and rows_with_ice.has(45)
-  expect rows_with_ice.all(row => 2 <= row < 48)
+  shown = shown_pixels(plate, usual_lamp(), pixels: 50, tolerance: 2)
+  expect shown.any(((_, y)) => y == 4) and shown.any(((_, y)) => y == 45)
+  expect shown.all(((x, y)) => 2 <= x < 48 and 2 <= y < 48)
 }
 
 // A cell is four pixels wide, so the pixel at its center has none of the edge from the next cell.
 const side = 960
-
-// The pixels that differ from the empty background, as x and y from the top left.
-fn shown_pixels(crystal: Crystal, lamp: Lamp) -> Set<(Int, Int)> {
-  var shown = Set<(Int, Int)>()
-  picture = ppm(crystal, lamp, side)
-  for at, pixel in picture.last_items(3 * side * side).chunks(3).list() {
-    (x, y) = (at % side, at / side)
-    place = vec2(F32(2 * x + 1 - side), F32(side - 2 * y - 1)) * (1.0 / F32(side))
-    empty = pixel_bytes(lamp.color(relief.Surface { cover: 0.0, slope: vec2(0.0, 0.0) }, place))
-    if [0, 1, 2].any(channel => (Int(pixel[channel]) - Int(empty[channel])).abs() > 1) {
-      shown.add((x, y))
-    }
-  }
-
-  shown
-}
 
 // The pixel at this distance from the middle of the picture.
 fn pixel_at(right: F64, down: F64) -> (Int, Int) {
@@ -72,7 +62,7 @@ test "a branched flake's portrait shows just its ice, in one piece, with six lik
   (stages, seed) = each(("wet", 1), ("dry,wet:3", 2), ("damp:3,arid", 3))
   var rng = random.new(seed)
   flake = growth.grow(fall.parse(stages).vary(100, edit rng), 600).crystal
-  shown = shown_pixels(flake, Lamp.pick(:mixed, edit rng))
+  shown = shown_pixels(flake, Lamp.pick(:mixed, edit rng), pixels: side, tolerance: 1)
 
   // It's branched, since there's air between its arms.
   expect flake.has(Cell { q: 100, r: 0 }) and not flake.has(Cell { q: 42, r: 42 })
