@@ -46,6 +46,7 @@ fn Fate.befall(self, file: Str) {
 }
 
 test "a backup that still has a killed run's draft knows the flake that came later" with scenarios {
+  set_time_limit(120s)
   (earlier, options, file) =
     each(("Ann\nBo", "--redo 2", "002-bo.2.ppm"), ("Ann", "", "002-bo.ppm"))
   with_tool(() => {
